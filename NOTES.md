@@ -1,0 +1,25 @@
+# Notes
+
+## Open questions
+SPEC.md is a short brief. These are the places where it's silent, and what the package does there.
+
+- **Are there totals that aren't whole numbers?** No. A total is counted in its smallest unit, such
+  as cents or watt-hours, because floats can't add up the same way when cut finely and coarsely.
+- **May items overlap?** Yes. Their totals add up, and each counts in an average. Coverage counts a
+  shared stretch once, and so does a label that two items give it. A bill that's entered twice is
+  therefore counted twice.
+- **What does a weight of 0 mean?** That the stretch counts for nothing beside any other. Where all
+  that's being compared weighs 0, plain length decides, so a bill for a closed weekend isn't lost.
+- **Does the weighting apply to averages and labels too?** Yes, to all three kinds of value.
+- **Is the total of a partly covered period scaled up?** No. It holds what was recorded, and its
+  coverage says how much of the period that is.
+
+## Rules that must always hold
+1. Not a cent is lost or made up: the periods' totals and what falls outside them add up to the
+   items' totals.
+2. My days add up to my months: cutting finely and adding gives the same totals as cutting coarsely.
+3. A period that nothing covers is unknown, and never 0. A period that anything covers has a value.
+4. Each period gets its fair share of a bill, to within one unit, and a bill never becomes a refund.
+5. A period lists exactly the pieces that fall in it, and its coverage counts no stretch twice.
+6. An average is weighted by length, and never lies outside the values that went into it.
+7. A period's label is the one that covers most of it.

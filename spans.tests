@@ -1,0 +1,20 @@
+expect Span(3, 10).length() == 7
+expect Span(Int.min_value(), Int.max_value()).length() == 0xffff_ffff_ffff_ffff
+expect Span(3, 10).has(3) and not Span(3, 10).has(10)
+expect Span(3, 10).intersection(Span(8, 20)) == Span(8, 10)
+expect Span(3, 10).intersection(Span(10, 20)).is_empty()
+
+test "spans that overlap, touch or nest are merged, in any order" {
+  spans = [Span(20, 25), Span(0, 10), Span(2, 4), Span(10, 12), Span(22, 30)]
+  expect merged(spans) == [Span(0, 12), Span(20, 30)]
+}
+
+test "merging keeps the same positions, and leaves a gap between runs" (drawn: List<(u8, u8)>) {
+  spans = drawn.map(((start, length)) => Span(start % 40, start % 40 + length % 8 + 1))
+  runs = merged(spans)
+  for position in -1..50 {
+    expect runs.any(run => run.has(position)) == spans.any(span => span.has(position))
+  }
+
+  for i in 1..runs.size { expect runs[i - 1].end < runs[i].start }
+}

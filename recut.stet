@@ -3,5 +3,9 @@
 pub module
 
 import ./spans
+import ./weighting as weightings
 
 pub type Span = spans.Span
+pub type Stretch = weightings.Stretch
+pub type Weighting = weightings.Weighting
+pub type WeightingError = weightings.WeightingError

@@ -1,6 +1,4 @@
-fn stretch(start: Int, end: Int, weight: Int) -> Stretch {
-  Stretch { span: Span(start, end), weight }
-}
+import ./helpers { stretch }
 
 expect Weighting.even().weight_of(Span(-3, 10)) == 13
 expect Weighting.even().weight_of(Span(10, 3)) == 0

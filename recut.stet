@@ -2,10 +2,19 @@
 
 pub module
 
+part totals
+
+import ./cutting { Slot, slots }
 import ./spans
 import ./weighting as weightings
 
 pub type Span = spans.Span
+pub type Item<Value: Owned> = cutting.Item<Value>
+pub type Period<Value: Owned> = cutting.Period<Value>
+pub type Piece<Value: Owned> = cutting.Piece<Value>
+pub type Coverage = cutting.Coverage
+pub type CutError = cutting.CutError
+
 pub type Stretch = weightings.Stretch
 pub type Weighting = weightings.Weighting
 pub type WeightingError = weightings.WeightingError

@@ -2,8 +2,9 @@
 
 pub module
 
-part totals
+part totals, averages
 
+import math
 import ./cutting { Slot, slots }
 import ./spans
 import ./weighting as weightings

@@ -2,11 +2,11 @@
 
 pub module
 
-part totals, averages
+part totals, averages, labels
 
 import math
 import ./cutting { Slot, slots }
-import ./spans
+import ./spans { merged }
 import ./weighting as weightings
 
 pub type Span = spans.Span

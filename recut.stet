@@ -2,9 +2,10 @@
 
 pub module
 
-part totals, averages, labels
+part totals, averages, labels, calendar
 
 import math
+import time
 import ./cutting { Slot, slots }
 import ./spans { merged }
 import ./weighting as weightings

@@ -1,0 +1,64 @@
+// Turns gas bills that run from mid-month to mid-month into a report by calendar month. The bill
+// for mid-February to mid-March is missing, and so is everything after mid-April.
+import recut { Item, Stretch, Weighting }
+import time { Date }
+
+type Usd = Decimal(2)
+
+data Bill { first: Date, last: Date, cost: Usd, temperature: F64, tariff: Text }
+
+fn date(text: Str) -> Date { Date.parse(text) else panic("the demo's dates are valid") }
+
+fn bill(first: Str, last: Str, cost: Usd, temperature: F64, tariff: Str) -> Bill {
+  Bill { first: date(first), last: date(last), cost, temperature, tariff }
+}
+
+fn Bill.span(self) -> recut.Span { recut.days(@first, @last) }
+
+fn main() {
+  bills = [
+    bill("2026-12-15", "2027-01-14", 186.00, 2.5, "Standard"),
+    bill("2027-01-15", "2027-02-14", 201.37, 0.8, "Fixed"),
+    bill("2027-03-15", "2027-04-14", 94.10, 9.4, "Saver"),
+  ]
+
+  boundaries = recut.months(date("2027-01-01").year_month(), date("2027-05-01").year_month())
+
+  // A day of the cold snap used three times as much gas as any other.
+  cold_snap = recut.days(date("2027-02-01"), date("2027-02-07"))
+  heating = Weighting([Stretch { span: cold_snap, weight: 3 }])
+
+  costs = recut.totals(
+    bills.map(each => Item { span: each.span(), value: each.cost.units }),
+    boundaries,
+    heating,
+  )
+  temperatures = recut.averages(
+    bills.map(each => Item { span: each.span(), value: each.temperature }),
+    boundaries,
+  )
+  tariffs =
+    recut.labels(bills.map(each => Item { span: each.span(), value: each.tariff }), boundaries)
+
+  Console.print("Earlier  ${Usd.units(costs.before)}")
+  for at, period in costs.periods {
+    month = Date.from_day_number(period.span.start).year_month()
+    (some(cents), some(degrees), some(tariff)) = (
+      period.value,
+      temperatures[at].value,
+      tariffs[at].value,
+    ) else {
+      Console.print("{month}  unknown")
+      continue
+    }
+
+    covered = "{period.coverage.covered_length} of {period.coverage.length} days"
+    Console.print("{month}  ${Usd.units(cents)}, {degrees.to_fixed(1)} C, {tariff}, {covered}")
+    for piece in period.pieces {
+      source = bills[piece.item]
+      Console.print("           ${Usd.units(piece.value)} from the bill of {source.last}")
+    }
+  }
+
+  Console.print("Later    ${Usd.units(costs.after)}")
+}

@@ -1,0 +1,41 @@
+// Runs a million items through each call, in the shapes that would show work that grows too fast.
+import recut { Item, Span, Stretch, Weighting }
+
+const count = 1_000_000
+
+fn check(holds: Bool, what: Str) {
+  if not holds { panic("wrong answer for {what}") }
+}
+
+// Each item has the given length and starts 10 after another, but they're listed out of order.
+fn scattered(size: Size, length: Int) -> List<Item<Int>> {
+  List.filled_by(size, index => {
+    start = index * 7919 % size * 10
+    Item { span: Span(start, start + length), value: index }
+  })
+}
+
+fn run(shape: Str, items: [Item<Int>], boundaries: [Int], weighting: Weighting) {
+  started = Clock.monotonic()
+  spread = recut.totals(items, boundaries, weighting)
+  inside = spread.periods.sum(period => period.value else panic("every period is covered"))
+  check(spread.before + inside + spread.after == items.sum(item => item.value), shape)
+
+  steady = items.map(item => Item { span: item.span, value: 0.1 })
+  check(recut.averages(steady, boundaries, weighting).all(period => period.value == 0.1), shape)
+
+  chosen = recut.labels(items, boundaries, weighting)
+  check(chosen.all(period => period.pieces.any(piece => period.value == piece.value)), shape)
+  Console.print("{shape}: {Clock.monotonic() - started}")
+}
+
+fn main() {
+  weighting = Weighting(List.filled_by(count, at => {
+    Stretch { span: Span(at * 10, at * 10 + 4), weight: at % 5 }
+  }))
+
+  fine = List.filled_by(count, at => at * 10 + 5)
+  run("many items in many periods", scattered(count, 10), fine, weighting)
+  run("one item in many periods", scattered(1, count * 10), fine, weighting)
+  run("many overlapping items in one period", scattered(count, count), [5, count * 9], weighting)
+}

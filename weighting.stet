@@ -33,11 +33,15 @@ fn Step.weight_up_to(self, position: Int) -> i128 {
   @weight_before + Span(@start, position).length() * @weight
 }
 
-// The steps are in order, and the first starts at the smallest Int.
 pub type Weighting { steps: List<Step> }
+  claim are_chained(@steps)
 
 // Gives every position a weight of 1, so that a span weighs its length.
-pub fn Weighting.even() -> Weighting { Weighting.flat(1) }
+pub fn Weighting.even() -> Weighting {
+  claim every span: Span { result.exact_weight(span) == max(span.end - span.start, 0) }
+
+  Weighting.flat(1)
+}
 
 // Gives the positions in each stretch its weight, and all others the weight `elsewhere`. The
 // stretches may be in any order. They mustn't overlap, since there'd be no telling whether their
@@ -75,9 +79,83 @@ fn Weighting.change_at(edit self, start: Int, weight: Weight) {
 
 // Returns the sum of the weights of the span's positions.
 pub fn Weighting.weight_of(self, span: Span) -> i128 {
+  claim result == @exact_weight(span)
+
   if span.is_empty() { 0 } else { @weight_up_to(span.end) - @weight_up_to(span.start) }
 }
 
 fn Weighting.weight_up_to(self, position: Int) -> i128 {
-  @steps[@steps.partition_point(step => step.start <= position) - 1].weight_up_to(position)
+  claim result == running_weight(@steps, position)
+
+  at = @steps.partition_point(step => step.start <= position) - 1
+  proof found_by_step(@steps, at, position)
+  @steps[at].weight_up_to(position)
+}
+
+// What claims call the weight of a span.
+pub spec fn Weighting.exact_weight(self, span: Span) -> Int {
+  if span.end <= span.start { return 0 }
+  running_weight(@steps, span.end) - running_weight(@steps, span.start)
+}
+
+// No span weighs less than 0, and cutting one in two doesn't change its weight.
+pub proof fn weights_add_up(weighting: Weighting, start: Int, middle: Int, end: Int) {
+  require start <= middle <= end
+
+  claim weighting.exact_weight(Span(start, middle)) >= 0
+  claim weighting.exact_weight(Span(middle, end)) >= 0
+  claim weighting.exact_weight(Span(start, middle)) + weighting.exact_weight(Span(middle, end))
+    == weighting.exact_weight(Span(start, end))
+
+  running_weight_rises(weighting.steps, start, middle)
+  running_weight_rises(weighting.steps, middle, end)
+}
+
+// The steps are in order from the smallest Int, and each carries on from the one before.
+spec fn are_chained(steps: [Step]) -> Bool {
+  steps.size > 0
+    and steps[0].start == Int.min_value()
+    and (every i in 0..steps.size {
+      every j in 0..i { steps[j].start <= steps[i].start }
+    })
+    and every i in 1..steps.size {
+      steps[i].weight_before == extended(steps[i - 1], steps[i].start)
+    }
+}
+
+spec fn extended(step: Step, position: Int) -> Int {
+  step.weight_before + (position - step.start) * step.weight
+}
+
+spec fn running_weight(steps: [Step], position: Int) -> Int {
+  last = steps.last() else return 0
+  if steps.size == 1 or last.start <= position { return extended(last, position) }
+  running_weight(steps[..steps.size - 1], position)
+}
+
+proof fn found_by_step(steps: [Step], at: Int, position: Int) {
+  require 0 <= at < steps.size, steps[at].start <= position
+  require every later in at + 1..steps.size { steps[later].start > position }
+
+  claim running_weight(steps, position) == extended(steps[at], position)
+
+  if at < steps.size - 1 { found_by_step(steps[..steps.size - 1], at, position) }
+}
+
+proof fn running_weight_rises(steps: [Step], low: Int, high: Int) {
+  require are_chained(steps), low <= high
+
+  claim running_weight(steps, low) <= running_weight(steps, high)
+
+  last = steps[steps.size - 1]
+  earlier = steps[..steps.size - 1]
+  if steps.size == 1 or last.start <= low {
+    mul_monotonic(low - last.start, high - last.start, last.weight)
+  } else if high < last.start {
+    running_weight_rises(earlier, low, high)
+  } else {
+    running_weight_rises(earlier, low, last.start)
+    found_by_step(earlier, earlier.size - 1, last.start)
+    mul_nonnegative(high - last.start, last.weight)
+  }
 }

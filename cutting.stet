@@ -8,7 +8,7 @@ pub data Item<Value: Owned> { span: Span, value: Value }
 
 // The part of one item that falls in one period.
 pub data Piece<Value: Owned> {
-  item: Size,  // The item's index in the caller's list.
+  item: Int,  // The item's index in the caller's list.
   span: Span,
   weight: i128,
   value: Value,  // For a total, the piece's share of it. Otherwise, the item's own value.
@@ -40,13 +40,24 @@ CutError is Shown {
 }
 
 // A period that has no value yet, with the indexes of the items that overlap it.
-internal data Slot { span: Span, items: List<Size> }
+internal data Slot { span: Span, items: List<Int> }
 
 // Returns a slot for each two neighboring boundaries.
 internal fn slots<Value: Owned>(items: [Item<Value>], boundaries: [Int]) -> List<Slot>
     fails CutError {
+  claim succeeds == can_cut(items, boundaries)
+  claim if succeeds { result.size == boundaries.size - 1 }
+  claim if succeeds {
+    every at, slot in result {
+      slot.span == Span(boundaries[at], boundaries[at + 1])
+        and slot.items == overlapping(items, items.size, slot.span)
+    }
+  }
+
   if boundaries.is_empty() { fail :no_boundaries }
   for index in 1..boundaries.size {
+    invariant is_rising(boundaries[..index])
+
     if boundaries[index] <= boundaries[index - 1] { fail :boundary_out_of_order(index) }
   }
 
@@ -58,14 +69,51 @@ internal fn slots<Value: Owned>(items: [Item<Value>], boundaries: [Int]) -> List
   })
 
   for index, item in items {
-    first = boundaries[1..].partition_point(end => end <= item.span.start)
-    for at in first..found.size {
-      if boundaries[at] >= item.span.end { break }
-      found[at].items.push(index)
+    invariant found.size == boundaries.size - 1
+    invariant every at, slot in found {
+      slot.span == Span(boundaries[at], boundaries[at + 1])
+        and slot.items == overlapping(items, index, slot.span)
     }
+
+    add_to_slots(edit found, boundaries, index, item.span)
   }
 
   found
+}
+
+// Adds an item's index to just the slots that its span overlaps.
+fn add_to_slots(edit found: List<Slot>, boundaries: [Int], index: Int, span: Span) {
+  require found.size == boundaries.size - 1
+  proved require is_rising(boundaries), span.start < span.end
+  claim found.size == old found.size
+  claim every at, slot in found {
+    slot.span == (old found)[at].span
+      and slot.items
+        == if overlaps(span, Span(boundaries[at], boundaries[at + 1])) {
+          (old found)[at].items + [index]
+        } else {
+          (old found)[at].items
+        }
+  }
+
+  first = boundaries[1..].partition_point(end => end <= span.start)
+  for at in first..found.size {
+    invariant found.size == old found.size
+    invariant every other, slot in found {
+      slot.span == (old found)[other].span
+        and slot.items
+          == if first <= other < at {
+            (old found)[other].items + [index]
+          } else {
+            (old found)[other].items
+          }
+    }
+
+    invariant every other in first..at { boundaries[other] < span.end }
+
+    if boundaries[at] >= span.end { break }
+    found[at].items.push(index)
+  }
 }
 
 // Returns the part of each item that's in the slot, with the item's whole value.
@@ -74,6 +122,13 @@ internal fn Slot.pieces<Value: Owned + Copy>(
   items: [Item<Value>],
   weighting: Weighting,
 ) -> List<Piece<Value>> {
+  claim result.size == @items.size
+  claim every at, piece in result {
+    piece.item == @items[at]
+      and is_piece_of(piece, items, @span, weighting)
+      and identical(piece.value, items[piece.item].value)
+  }
+
   @items.map(index => {
     span = items[index].span.intersection(@span)
     Piece { item: index, span, weight: weighting.weight_of(span), value: items[index].value }
@@ -86,6 +141,10 @@ internal fn Slot.period<Value: Owned>(
   take pieces: List<Piece<Value>>,
   weighting: Weighting,
 ) -> Period<Value> {
+  claim result.span == @span
+    and identical(result.value, old value)
+    and identical(result.pieces, old pieces)
+
   runs = merged(pieces.map(piece => piece.span))
   coverage = Coverage {
     covered_length: runs.sum(run => run.length()),
@@ -95,4 +154,76 @@ internal fn Slot.period<Value: Owned>(
   }
 
   Period { span: @span, value, pieces, coverage }
+}
+
+// The claims are written in terms of these definitions.
+
+pub spec fn can_cut<Value: Owned>(items: [Item<Value>], boundaries: [Int]) -> Bool {
+  boundaries.size > 0
+    and is_rising(boundaries)
+    and every item in items { item.span.start < item.span.end }
+}
+
+pub spec fn is_rising(boundaries: [Int]) -> Bool {
+  every i in 0..boundaries.size {
+    every j in 0..i { boundaries[j] < boundaries[i] }
+  }
+}
+
+pub spec fn overlaps(a: Span, b: Span) -> Bool { max(a.start, b.start) < min(a.end, b.end) }
+
+// The indexes of those of the first `count` items that overlap the span.
+pub spec fn overlapping<Value: Owned>(items: [Item<Value>], count: Int, span: Span) -> [Int] {
+  claim every index in result {
+    0 <= index < min(count, items.size) and overlaps(items[index].span, span)
+  }
+
+  claim (result.size == 0)
+    == every index in 0..min(count, items.size) { not overlaps(items[index].span, span) }
+
+  if count <= 0 { return [] }
+  earlier = overlapping(items, count - 1, span)
+  if count <= items.size and overlaps(items[count - 1].span, span) {
+    earlier + [count - 1]
+  } else {
+    earlier
+  }
+}
+
+// Whether the piece has the span and weight of all of its item that's in the period.
+pub spec fn is_piece_of<Value: Owned>(
+  piece: Piece<Value>,
+  items: [Item<Value>],
+  period: Span,
+  weighting: Weighting,
+) -> Bool {
+  0 <= piece.item < items.size
+    and piece.span.start == max(items[piece.item].span.start, period.start)
+    and piece.span.end == min(items[piece.item].span.end, period.end)
+    and piece.weight == weighting.exact_weight(piece.span)
+}
+
+// Whether there's a period for each two neighboring boundaries, with one piece for each item that
+// overlaps it and no others, and a value exactly if it has a piece.
+pub spec fn is_cut_of<Value: Owned>(
+  periods: [Period<Value>],
+  items: [Item<Value>],
+  boundaries: [Int],
+  weighting: Weighting,
+) -> Bool {
+  periods.size == boundaries.size - 1 and every at, period in periods {
+    is_period_of(period, items, Span(boundaries[at], boundaries[at + 1]), weighting)
+  }
+}
+
+pub spec fn is_period_of<Value: Owned>(
+  period: Period<Value>,
+  items: [Item<Value>],
+  span: Span,
+  weighting: Weighting,
+) -> Bool {
+  period.span == span
+    and period.pieces.map(piece => piece.item) == overlapping(items, items.size, span)
+    and (every piece in period.pieces { is_piece_of(piece, items, span, weighting) })
+    and (period.value is none) == every item in items { not overlaps(item.span, span) }
 }

@@ -10,6 +10,9 @@ pub fn labels<Label: Owned + Copy + Key>(
   boundaries: [Int],
   weighting: Weighting = Weighting.even(),
 ) -> List<Period<Label>> fails CutError {
+  claim succeeds == can_cut(items, boundaries)
+  claim if succeeds { is_cut_of(result, items, boundaries, weighting) }
+
   slots(items, boundaries).map(slot => {
     pieces = slot.pieces(items, weighting)
     slot.period(winner(candidates(pieces, weighting)), pieces, weighting)

@@ -6,7 +6,7 @@ part totals, averages, labels, calendar
 
 import math
 import time
-import ./cutting { Slot, slots }
+import ./cutting { Slot, can_cut, is_cut_of, is_period_of, overlapping, overlaps, slots }
 import ./spans { merged }
 import ./weighting as weightings
 

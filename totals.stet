@@ -27,18 +27,46 @@ pub fn totals(
   boundaries: [Int],
   weighting: Weighting = Weighting.even(),
 ) -> Totals fails CutError | TooLarge {
-  var periods = List<Period<Int>>()
-  for at, slot in slots(items, boundaries) {
-    pieces = slot.pieces(items, weighting).map(piece => {
-      Piece { ..piece, value: share(items[piece.item], piece.span, weighting) }
-    })
-
-    total = Int.of(pieces.sum(piece => i128(piece.value))) else fail TooLarge.period(at)
-    periods.push(slot.period(if pieces.is_empty() { none } else { total }, pieces, weighting))
+  claim succeeds == (can_cut(items, boundaries) and totals_fit(items, boundaries, weighting))
+  claim if succeeds { is_cut_of(result.periods, items, boundaries, weighting) }
+  claim if succeeds {
+    every period in result.periods { has_right_total(period, items, weighting) }
   }
 
-  before = outside_total(items, Span(Int.min_value(), boundaries[0]), weighting)
-  after = outside_total(items, Span(boundaries[boundaries.size - 1], Int.max_value()), weighting)
+  claim if succeeds {
+    result.before == total_before(items, boundaries[0], weighting)
+  }
+
+  // Nothing is lost or made up.
+  claim if succeeds {
+    result.before + result.periods.sum(period => period.value else 0) + result.after
+      == items.sum(item => item.value)
+  }
+
+  var periods = List<Period<Int>>()
+  for at, slot in slots(items, boundaries) {
+    invariant periods.size == at
+    invariant every done, period in periods {
+      is_period_of(period, items, Span(boundaries[done], boundaries[done + 1]), weighting)
+        and has_right_total(period, items, weighting)
+    }
+
+    invariant every done in 0..at {
+      fits(total_in(items, Span(boundaries[done], boundaries[done + 1]), weighting))
+    }
+
+    invariant periods.sum(period => period.value else 0)
+      == total_before(items, boundaries[at], weighting)
+        - total_before(items, boundaries[0], weighting)
+
+    periods.push(period_with_total(slot, items, weighting) else fail TooLarge.period(at))
+  }
+
+  before = items.sum(item => i128(amount_before(item, boundaries[0], weighting)))
+  last = boundaries[boundaries.size - 1]
+  after = items.sum(item => i128(item.value) - amount_before(item, last, weighting))
+  prove before == total_before(items, boundaries[0], weighting)
+  prove after == items.sum(item => item.value) - total_before(items, last, weighting)
   Totals {
     periods,
     before: Int.of(before) else fail TooLarge.before,
@@ -46,8 +74,22 @@ pub fn totals(
   }
 }
 
-fn outside_total(items: [Item<Int>], span: Span, weighting: Weighting) -> i128 {
-  items.sum(item => i128(share(item, span, weighting)))
+// Returns none if the total doesn't fit in an Int.
+fn period_with_total(slot: Slot, items: [Item<Int>], weighting: Weighting) -> Period<Int>? {
+  proved require slot.items == overlapping(items, items.size, slot.span)
+  proved require slot.span.start < slot.span.end
+  proved require every item in items { item.span.start < item.span.end }
+  claim (result is not none) == fits(total_in(items, slot.span, weighting))
+  claim if result is some(period) { is_period_of(period, items, slot.span, weighting) }
+  claim if result is some(period) { has_right_total(period, items, weighting) }
+
+  pieces = slot.pieces(items, weighting).map(piece => {
+    Piece { ..piece, value: share(items[piece.item], piece.span, weighting) }
+  })
+
+  proof pieces_add_up(pieces, items, items.size, slot.span, weighting)
+  total = try Int.of(pieces.sum(piece => i128(piece.value)))
+  slot.period(if pieces.is_empty() { none } else { total }, pieces, weighting)
 }
 
 // Returns how much of the item's value falls in the span.
@@ -56,10 +98,14 @@ fn outside_total(items: [Item<Int>], span: Span, weighting: Weighting) -> i128 {
 // own, so shares add up exactly however the item is cut. Handing out leftover units by largest
 // remainder would conserve the total too, but days would no longer add up to months.
 fn share(item: Item<Int>, span: Span, weighting: Weighting) -> Int {
+  claim result == exact_share(item, span, weighting)
+
   amount_before(item, span.end, weighting) - amount_before(item, span.start, weighting)
 }
 
 fn amount_before(item: Item<Int>, position: Int, weighting: Weighting) -> Int {
+  claim result == rounded_before(item, position, weighting)
+
   if position <= item.span.start { return 0 }
   if position >= item.span.end { return item.value }
 
@@ -75,6 +121,104 @@ fn amount_before(item: Item<Int>, position: Int, weighting: Weighting) -> Int {
 // Halves round away from 0, so that a refund cancels its bill in every period.
 fn portion(value: Int, part: i128, whole: i128) -> Int {
   require 0 <= part <= whole, whole > 0
+  claim result == rounded(value, part, whole)
 
-  Int(i128(value).mul_div(part, whole, :half_up) else panic("a portion is no more than the value"))
+  nearest =
+    i128(value).mul_div(part, whole, :half_up) else panic("a portion is no more than the value")
+  proof only_one_is_nearest(value, part, whole, nearest)
+  Int(nearest)
+}
+
+// The claims are written in terms of these definitions.
+
+// value * part / whole, to the nearest whole number, with halves going away from 0.
+spec fn rounded(value: Int, part: Int, whole: Int) -> Int {
+  if whole <= 0 { return 0 }
+  if value >= 0 {
+    (2 * value * part + whole) / (2 * whole)
+  } else {
+    -((2 * -value * part + whole) / (2 * whole))
+  }
+}
+
+// How much a span of an item counts for.
+spec fn measure(item: Item<Int>, span: Span, weighting: Weighting) -> Int {
+  if weighting.exact_weight(item.span) == 0 {
+    span.end - span.start
+  } else {
+    weighting.exact_weight(span)
+  }
+}
+
+spec fn rounded_before(item: Item<Int>, position: Int, weighting: Weighting) -> Int {
+  if position <= item.span.start { return 0 }
+  if position >= item.span.end { return item.value }
+  passed = measure(item, Span(item.span.start, position), weighting)
+  rounded(item.value, passed, measure(item, item.span, weighting))
+}
+
+spec fn exact_share(item: Item<Int>, span: Span, weighting: Weighting) -> Int {
+  rounded_before(item, span.end, weighting) - rounded_before(item, span.start, weighting)
+}
+
+pub spec fn total_before(items: [Item<Int>], position: Int, weighting: Weighting) -> Int {
+  items.sum(item => rounded_before(item, position, weighting))
+}
+
+pub spec fn total_in(items: [Item<Int>], span: Span, weighting: Weighting) -> Int {
+  total_before(items, span.end, weighting) - total_before(items, span.start, weighting)
+}
+
+pub spec fn has_right_total(period: Period<Int>, items: [Item<Int>], weighting: Weighting) -> Bool {
+  (period.value else 0) == total_in(items, period.span, weighting)
+    and (period.value else 0) == period.pieces.sum(piece => piece.value)
+    and every piece in period.pieces {
+      0 <= piece.item < items.size
+        and piece.value == exact_share(items[piece.item], piece.span, weighting)
+    }
+}
+
+spec fn fits(total: Int) -> Bool { Int.min_value() <= total <= Int.max_value() }
+
+pub spec fn totals_fit(items: [Item<Int>], boundaries: [Int], weighting: Weighting) -> Bool {
+  boundaries.size > 0
+    and fits(total_before(items, boundaries[0], weighting))
+    and fits(
+      items.sum(item => item.value)
+        - total_before(items, boundaries[boundaries.size - 1], weighting)
+    )
+    and every at in 0..boundaries.size - 1 {
+      fits(total_in(items, Span(boundaries[at], boundaries[at + 1]), weighting))
+    }
+}
+
+// An item that doesn't overlap a period has no share in it, so the pieces hold its whole total.
+proof fn pieces_add_up(
+  pieces: [Piece<Int>],
+  items: [Item<Int>],
+  count: Int,
+  span: Span,
+  weighting: Weighting,
+) {
+  require 0 <= count <= items.size, span.start < span.end
+  require every item in items { item.span.start < item.span.end }
+  require pieces.size == overlapping(items, count, span).size
+  require every at, piece in pieces {
+    piece.item == overlapping(items, count, span)[at]
+      and piece.value == exact_share(items[piece.item], span, weighting)
+  }
+
+  claim pieces.sum(piece => piece.value) == total_in(items[..count], span, weighting)
+
+  if count > 0 {
+    earlier = if overlaps(items[count - 1].span, span) { pieces[..pieces.size - 1] } else { pieces }
+    pieces_add_up(earlier, items, count - 1, span, weighting)
+  }
+}
+
+proof fn only_one_is_nearest(value: Int, part: Int, whole: Int, nearest: Int) {
+  require part >= 0, whole > 0
+  require if value >= 0 { -whole < 2 * (nearest * whole - value * part) <= whole }
+  require if value < 0 { -whole <= 2 * (nearest * whole - value * part) < whole }
+  claim nearest == rounded(value, part, whole)
 }

@@ -2,13 +2,13 @@
 
 pub module
 
-part totals, averages, labels, calendar
+part totals, averages, labels, calendar, laws
 
 import math
 import time
 import ./cutting { Slot, can_cut, is_cut_of, is_period_of, overlapping, overlaps, slots }
 import ./spans { merged }
-import ./weighting as weightings
+import ./weighting as weightings { weights_add_up }
 
 pub type Span = spans.Span
 pub type Item<Value: Owned> = cutting.Item<Value>

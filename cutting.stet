@@ -1,7 +1,7 @@
 // Cuts items at the boundaries. Totals, averages and labels all start from here.
 
-import ./spans { Span, merged }
-import ./weighting { Weighting }
+import ./spans { Span, are_apart, covers, merged }
+import ./weighting { Weighting, weight_is_by_position }
 
 // A value that was recorded over a span.
 pub data Item<Value: Owned> { span: Span, value: Value }
@@ -144,16 +144,44 @@ internal fn Slot.period<Value: Owned>(
   claim result.span == @span
     and identical(result.value, old value)
     and identical(result.pieces, old pieces)
-
-  runs = merged(pieces.map(piece => piece.span))
-  coverage = Coverage {
-    covered_length: runs.sum(run => run.length()),
-    length: @span.length(),
-    covered_weight: runs.sum(run => weighting.weight_of(run)),
-    weight: weighting.weight_of(@span),
+  claim if every piece in old pieces {
+    @span.start <= piece.span.start and piece.span.end <= @span.end
+  } and @span.start < @span.end {
+    is_coverage_of(result.coverage, (old pieces).map(piece => piece.span), @span, weighting)
   }
 
+  coverage = measure_coverage(pieces.map(piece => piece.span), @span, weighting)
   Period { span: @span, value, pieces, coverage }
+}
+
+fn measure_coverage(parts: [Span], period: Span, weighting: Weighting) -> Coverage {
+  spec are_inside = period.start < period.end
+    and every part in parts { period.start <= part.start and part.end <= period.end }
+  claim if are_inside { is_coverage_of(result, parts, period, weighting) }
+
+  runs = merged(parts)
+  prove if are_inside {
+    every run in runs { period.start <= run.start and run.end <= period.end }
+  } by {
+    prove every run in runs { covers(runs, run.start) and covers(runs, run.end - 1) }
+  }
+
+  prove if are_inside {
+    runs.sum(run => run.end - run.start)
+        == range_list(period.start, period.end).count(position => covers(runs, position))
+      and runs.sum(run => weighting.exact_weight(run))
+        == range_list(period.start, period.end)
+          .sum(position => if covers(runs, position) { weighting.weight_at(position) } else { 0 })
+  } by {
+    runs_count_once(runs, period.start, period.end, weighting)
+  }
+
+  Coverage {
+    covered_length: runs.sum(run => run.length()),
+    length: period.length(),
+    covered_weight: runs.sum(run => weighting.weight_of(run)),
+    weight: weighting.weight_of(period),
+  }
 }
 
 // The claims are written in terms of these definitions.
@@ -225,5 +253,54 @@ pub spec fn is_period_of<Value: Owned>(
   period.span == span
     and period.pieces.map(piece => piece.item) == overlapping(items, items.size, span)
     and (every piece in period.pieces { is_piece_of(piece, items, span, weighting) })
+    and is_coverage_of(period.coverage, period.pieces.map(piece => piece.span), span, weighting)
     and (period.value is none) == every item in items { not overlaps(item.span, span) }
+}
+
+// Whether the coverage counts each position that any part covers, once.
+pub spec fn is_coverage_of(
+  coverage: Coverage,
+  parts: [Span],
+  period: Span,
+  weighting: Weighting,
+) -> Bool {
+  opaque
+  positions = range_list(period.start, period.end)
+  coverage.length == period.end - period.start
+    and coverage.weight == weighting.exact_weight(period)
+    and coverage.covered_length == positions.count(position => covers(parts, position))
+    and coverage.covered_weight == positions.sum(position => if covers(parts, position) {
+      weighting.weight_at(position)
+    } else {
+      0
+    })
+}
+
+proof fn runs_count_once(runs: [Span], start: Int, end: Int, weighting: Weighting) {
+  require are_apart(runs), start <= end
+  require every run in runs { start <= run.start and run.end <= end }
+  decreases end - start
+
+  claim runs.sum(run => run.end - run.start)
+    == range_list(start, end).count(position => covers(runs, position))
+  claim runs.sum(run => weighting.exact_weight(run))
+    == range_list(start, end)
+      .sum(position => if covers(runs, position) { weighting.weight_at(position) } else { 0 })
+
+  if runs.size > 0 {
+    last = runs[runs.size - 1]
+    earlier = runs[..runs.size - 1]
+    runs_count_once(earlier, start, last.start, weighting)
+    weight_is_by_position(weighting, last.start, last.end)
+    prove every position in start..last.start {
+      covers(runs, position) == covers(earlier, position)
+    }
+
+    prove every position in last.start..last.end { covers(runs, position) }
+    prove every position in last.end..end { not covers(runs, position) }
+    prove range_list(start, end)
+      == range_list(start, last.start)
+        + range_list(last.start, last.end)
+        + range_list(last.end, end)
+  }
 }

@@ -23,8 +23,17 @@ pub fn Span.intersection(self, other: Span) -> Span {
 
 // Returns the same positions as a list of spans that are in order and don't touch.
 pub fn merged(spans: [Span]) -> List<Span> {
+  claim are_apart(result)
+  claim every position: Int { covers(result, position) == covers(spans, position) }
+
+  in_order = spans.sorted_by(span => span.start)
   var runs = List<Span>()
-  for span in spans.sorted_by(span => span.start) {
+  for at, span in in_order {
+    invariant are_apart(runs)
+    invariant runs.size == 0 or (at > 0 and runs[runs.size - 1].start <= in_order[at - 1].start)
+    invariant every position: Int { covers(runs, position) == covers(in_order[..at], position) }
+
+    if span.is_empty() { continue }
     if edit runs.last() is some(run) and span.start <= run.end {
       run.end = max(run.end, span.end)
     } else {
@@ -33,4 +42,15 @@ pub fn merged(spans: [Span]) -> List<Span> {
   }
 
   runs
+}
+
+pub spec fn covers(spans: [Span], position: Int) -> Bool {
+  any span in spans { span.start <= position < span.end }
+}
+
+// The runs are in order, none is empty, and no two touch.
+pub spec fn are_apart(runs: [Span]) -> Bool {
+  every i, run in runs {
+    run.start < run.end and every j in 0..i { runs[j].end < run.start }
+  }
 }

@@ -10,7 +10,7 @@ test "spans that overlap, touch or nest are merged, in any order" {
 }
 
 test "merging keeps the same positions, and leaves a gap between runs" (drawn: List<(u8, u8)>) {
-  spans = drawn.map(((start, length)) => Span(start % 40, start % 40 + length % 8 + 1))
+  spans = drawn.map(((start, length)) => Span(start % 40, start % 40 + length % 9))
   runs = merged(spans)
   for position in -1..50 {
     expect runs.any(run => run.has(position)) == spans.any(span => span.has(position))

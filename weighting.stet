@@ -98,6 +98,21 @@ pub spec fn Weighting.exact_weight(self, span: Span) -> Int {
   running_weight(@steps, span.end) - running_weight(@steps, span.start)
 }
 
+pub spec fn Weighting.weight_at(self, position: Int) -> Int {
+  running_weight(@steps, position + 1) - running_weight(@steps, position)
+}
+
+// A span weighs what its positions do.
+pub proof fn weight_is_by_position(weighting: Weighting, start: Int, end: Int) {
+  require start <= end
+  decreases end - start
+
+  claim weighting.exact_weight(Span(start, end))
+    == range_list(start, end).sum(position => weighting.weight_at(position))
+
+  if start < end { weight_is_by_position(weighting, start, end - 1) }
+}
+
 // No span weighs less than 0, and cutting one in two doesn't change its weight.
 pub proof fn weights_add_up(weighting: Weighting, start: Int, middle: Int, end: Int) {
   require start <= middle <= end

@@ -47,12 +47,35 @@ pub fn Weighting.even() -> Weighting {
 // stretches may be in any order. They mustn't overlap, since there'd be no telling whether their
 // weights were meant to add, multiply or replace each other.
 pub fn Weighting.new(stretches: [Stretch], elsewhere: Int = 1) -> Weighting fails WeightingError {
+  claim if succeeds {
+    every position in Int.min_value()..Int.max_value() {
+      has_given_weight(result.weight_at(position), position, stretches, elsewhere)
+    }
+  }
+
   usual = Weight.of(elsewhere) else fail :negative_weight_elsewhere
   order =
     List.filled_by(stretches.size, index => index).sorted_by(index => stretches[index].span.start)
 
   var weighting = Weighting.flat(usual)
   for rank, index in order {
+    invariant every position: Int {
+      if position >= weighting.last_start() { weighting.weight_at(position) == usual }
+    }
+
+    invariant every done in order[..rank] { stretches[done].span.end <= weighting.last_start() }
+    invariant every done in order[..rank] {
+      every position in stretches[done].span.start..stretches[done].span.end {
+        weighting.weight_at(position) == stretches[done].weight
+      }
+    }
+
+    invariant every position in Int.min_value()..Int.max_value() {
+      weighting.weight_at(position) == usual or any done in order[..rank] {
+        stretches[done].span.start <= position < stretches[done].span.end
+      }
+    }
+
     span = stretches[index].span
     if span.is_empty() { fail :empty_stretch(index) }
     weight = Weight.of(stretches[index].weight) else fail :negative_weight(index)
@@ -65,6 +88,9 @@ pub fn Weighting.new(stretches: [Stretch], elsewhere: Int = 1) -> Weighting fail
 }
 
 fn Weighting.flat(weight: Weight) -> Weighting {
+  claim result.last_start() == Int.min_value()
+  claim every position: Int { result.weight_at(position) == weight }
+
   Weighting { steps: [Step { start: Int.min_value(), weight, weight_before: 0 }] }
 }
 
@@ -73,6 +99,10 @@ fn Weighting.last_start(self) -> Int { @steps[@steps.size - 1].start }
 // Sets the weight of every position from start on.
 fn Weighting.change_at(edit self, start: Int, weight: Weight) {
   require start >= @last_start()
+  claim @last_start() == start
+  claim every position: Int {
+    @weight_at(position) == if position >= start { weight } else { (old self).weight_at(position) }
+  }
 
   @steps.push(Step { start, weight, weight_before: @steps[@steps.size - 1].weight_up_to(start) })
 }
@@ -90,6 +120,14 @@ fn Weighting.weight_up_to(self, position: Int) -> i128 {
   at = @steps.partition_point(step => step.start <= position) - 1
   proof found_by_step(@steps, at, position)
   @steps[at].weight_up_to(position)
+}
+
+spec fn has_given_weight(weight: Int, position: Int, stretches: [Stretch], elsewhere: Int) -> Bool {
+  (every each in stretches {
+    if each.span.start <= position < each.span.end { weight == each.weight }
+  })
+    and (weight == elsewhere
+      or any each in stretches { each.span.start <= position < each.span.end })
 }
 
 // What claims call the weight of a span.

@@ -154,7 +154,7 @@ internal fn Slot.period<Value: Owned>(
   Period { span: @span, value, pieces, coverage }
 }
 
-fn measure_coverage(parts: [Span], period: Span, weighting: Weighting) -> Coverage {
+internal fn measure_coverage(parts: [Span], period: Span, weighting: Weighting) -> Coverage {
   spec are_inside = period.start < period.end
     and every part in parts { period.start <= part.start and part.end <= period.end }
   claim if are_inside { is_coverage_of(result, parts, period, weighting) }
@@ -269,11 +269,12 @@ pub spec fn is_coverage_of(
   coverage.length == period.end - period.start
     and coverage.weight == weighting.exact_weight(period)
     and coverage.covered_length == positions.count(position => covers(parts, position))
-    and coverage.covered_weight == positions.sum(position => if covers(parts, position) {
-      weighting.weight_at(position)
-    } else {
-      0
-    })
+    and coverage.covered_weight == weight_covered(parts, period, weighting)
+}
+
+pub spec fn weight_covered(parts: [Span], period: Span, weighting: Weighting) -> Int {
+  range_list(period.start, period.end)
+    .sum(position => if covers(parts, position) { weighting.weight_at(position) } else { 0 })
 }
 
 proof fn runs_count_once(runs: [Span], start: Int, end: Int, weighting: Weighting) {

@@ -6,8 +6,11 @@ part totals, averages, labels, calendar, laws
 
 import math
 import time
-import ./cutting { Slot, can_cut, is_cut_of, is_period_of, overlapping, overlaps, slots }
-import ./spans { merged }
+import ./cutting {
+  Slot, can_cut, is_cut_of, is_coverage_of, is_period_of, measure_coverage, overlapping, overlaps,
+  slots, weight_covered,
+}
+import ./spans
 import ./weighting as weightings { weights_add_up }
 
 pub type Span = spans.Span

@@ -122,6 +122,7 @@ internal fn Slot.pieces<Value: Owned + Copy>(
   items: [Item<Value>],
   weighting: Weighting,
 ) -> List<Piece<Value>> {
+  proved require every index in @items { 0 <= index < items.size }
   claim result.size == @items.size
   claim every at, piece in result {
     piece.item == @items[at]
@@ -179,7 +180,7 @@ internal fn measure_coverage(parts: [Span], period: Span, weighting: Weighting) 
   Coverage {
     covered_length: runs.sum(run => run.length()),
     length: period.length(),
-    covered_weight: runs.sum(run => weighting.weight_of(run)),
+    covered_weight: weighting.weight_of_runs(runs),
     weight: weighting.weight_of(period),
   }
 }

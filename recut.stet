@@ -2,6 +2,8 @@
 
 pub module
 
+must only panic explicitly
+
 part totals, averages, labels, calendar, laws
 
 import math

@@ -98,8 +98,10 @@ fn period_with_total(slot: Slot, items: [Item<Int>], weighting: Weighting) -> Pe
 // own, so shares add up exactly however the item is cut. Handing out leftover units by largest
 // remainder would conserve the total too, but days would no longer add up to months.
 fn share(item: Item<Int>, span: Span, weighting: Weighting) -> Int {
+  proved require item.span.start <= span.start < span.end <= item.span.end
   claim result == exact_share(item, span, weighting)
 
+  proof shares_are_fair(item, span, weighting)
   amount_before(item, span.end, weighting) - amount_before(item, span.start, weighting)
 }
 
@@ -109,6 +111,7 @@ fn amount_before(item: Item<Int>, position: Int, weighting: Weighting) -> Int {
   if position <= item.span.start { return 0 }
   if position >= item.span.end { return item.value }
 
+  proof weights_add_up(weighting, item.span.start, position, item.span.end)
   passed = Span(item.span.start, position)
   weight = weighting.weight_of(item.span)
   if weight == 0 {

@@ -1,6 +1,6 @@
 // Says how much each position counts.
 
-import ./spans { Span }
+import ./spans { Span, are_apart }
 
 // Every position in the span has this weight.
 pub data Stretch { span: Span, weight: Int }
@@ -30,6 +30,10 @@ type Weight = Int where it >= 0
 type Step { start: Int, weight: Weight, weight_before: i128 }
 
 fn Step.weight_up_to(self, position: Int) -> i128 {
+  proved require @start <= position and is_possible(@weight_before, @start)
+  claim result == extended(self, position) and is_possible(result, position)
+
+  proof mul_monotonic(@weight, Int.max_value(), position - @start)
   @weight_before + Span(@start, position).length() * @weight
 }
 
@@ -107,6 +111,29 @@ fn Weighting.change_at(edit self, start: Int, weight: Weight) {
   @steps.push(Step { start, weight, weight_before: @steps[@steps.size - 1].weight_up_to(start) })
 }
 
+// Returns the weight of runs that don't overlap.
+internal fn Weighting.weight_of_runs(self, runs: [Span]) -> i128 {
+  proved require are_apart(runs)
+  claim result == runs.sum(run => @exact_weight(run))
+
+  var total: i128 = 0
+  for at, run in runs {
+    invariant total == runs[..at].sum(each => @exact_weight(each))
+    invariant total == 0 or (at > 0 and 0 <= total <= running_weight(@steps, runs[at - 1].end))
+
+    proof running_weight_rises(@steps, run.start, run.end)
+    prove if at > 0 {
+      running_weight(@steps, runs[at - 1].end) <= running_weight(@steps, run.start)
+    } by {
+      running_weight_rises(@steps, runs[at - 1].end, run.start)
+    }
+
+    total += @weight_of(run)
+  }
+
+  total
+}
+
 // Returns the sum of the weights of the span's positions.
 pub fn Weighting.weight_of(self, span: Span) -> i128 {
   claim result == @exact_weight(span)
@@ -115,7 +142,7 @@ pub fn Weighting.weight_of(self, span: Span) -> i128 {
 }
 
 fn Weighting.weight_up_to(self, position: Int) -> i128 {
-  claim result == running_weight(@steps, position)
+  claim result == running_weight(@steps, position) and is_possible(result, position)
 
   at = @steps.partition_point(step => step.start <= position) - 1
   proof found_by_step(@steps, at, position)
@@ -168,12 +195,18 @@ pub proof fn weights_add_up(weighting: Weighting, start: Int, middle: Int, end: 
 spec fn are_chained(steps: [Step]) -> Bool {
   steps.size > 0
     and steps[0].start == Int.min_value()
+    and (every step in steps { is_possible(step.weight_before, step.start) })
     and (every i in 0..steps.size {
       every j in 0..i { steps[j].start <= steps[i].start }
     })
     and every i in 1..steps.size {
       steps[i].weight_before == extended(steps[i - 1], steps[i].start)
     }
+}
+
+// Whether all the positions before this one could weigh so much together.
+spec fn is_possible(weight: Int, position: Int) -> Bool {
+  0 <= weight <= (position - Int.min_value()) * Int.max_value()
 }
 
 spec fn extended(step: Step, position: Int) -> Int {

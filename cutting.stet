@@ -1,5 +1,7 @@
 // Cuts items at the boundaries. Totals, averages and labels all start from here.
 
+part proofs/cutting
+
 import ./spans { Span, are_apart, covers, merged }
 import ./weighting { Weighting, weight_is_by_position }
 
@@ -276,33 +278,4 @@ pub spec fn is_coverage_of(
 pub spec fn weight_covered(parts: [Span], period: Span, weighting: Weighting) -> Int {
   range_list(period.start, period.end)
     .sum(position => if covers(parts, position) { weighting.weight_at(position) } else { 0 })
-}
-
-proof fn runs_count_once(runs: [Span], start: Int, end: Int, weighting: Weighting) {
-  require are_apart(runs), start <= end
-  require every run in runs { start <= run.start and run.end <= end }
-  decreases end - start
-
-  claim runs.sum(run => run.end - run.start)
-    == range_list(start, end).count(position => covers(runs, position))
-  claim runs.sum(run => weighting.exact_weight(run))
-    == range_list(start, end)
-      .sum(position => if covers(runs, position) { weighting.weight_at(position) } else { 0 })
-
-  if runs.size > 0 {
-    last = runs[runs.size - 1]
-    earlier = runs[..runs.size - 1]
-    runs_count_once(earlier, start, last.start, weighting)
-    weight_is_by_position(weighting, last.start, last.end)
-    prove every position in start..last.start {
-      covers(runs, position) == covers(earlier, position)
-    }
-
-    prove every position in last.start..last.end { covers(runs, position) }
-    prove every position in last.end..end { not covers(runs, position) }
-    prove range_list(start, end)
-      == range_list(start, last.start)
-        + range_list(last.start, last.end)
-        + range_list(last.end, end)
-  }
 }

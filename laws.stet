@@ -26,27 +26,6 @@ pub proof fn fine_adds_up_to_coarse(
   }
 }
 
-proof fn neighbors_add_up(
-  periods: [Period<Int>],
-  items: [Item<Int>],
-  boundaries: [Int],
-  weighting: Weighting,
-  from: Int,
-  to: Int,
-) {
-  require 0 <= from <= to <= periods.size, periods.size == boundaries.size - 1
-  require every at, period in periods {
-    (period.value else 0) == total_in(items, Span(boundaries[at], boundaries[at + 1]), weighting)
-  }
-
-  claim periods[from..to].sum(period => period.value else 0)
-    == total_in(items, Span(boundaries[from], boundaries[to]), weighting)
-
-  if from < to {
-    neighbors_add_up(periods, items, boundaries, weighting, from, to - 1)
-  }
-}
-
 // The share of any part of an item is less than one unit from its exact proportion. It never has
 // the opposite sign to the item's value, and is never more than all of it.
 pub proof fn shares_are_fair(item: Item<Int>, span: Span, weighting: Weighting) {
@@ -64,15 +43,4 @@ pub proof fn shares_are_fair(item: Item<Int>, span: Span, weighting: Weighting) 
   rounding_is_close(item.value, earlier, whole)
   rounding_is_close(item.value, earlier + part, whole)
   prove amount == rounded(item.value, earlier + part, whole) - rounded(item.value, earlier, whole)
-}
-
-proof fn rounding_is_close(value: Int, part: Int, whole: Int) {
-  require 0 <= part <= whole, whole > 0
-
-  spec nearest = rounded(value, part, whole)
-  claim if value >= 0 { -whole < 2 * (nearest * whole - value * part) <= whole }
-  claim if value < 0 { -whole <= 2 * (nearest * whole - value * part) < whole }
-  claim if part == 0 { nearest == 0 }
-  claim if part == whole { nearest == value }
-  claim min(value, 0) <= nearest <= max(value, 0)
 }

@@ -4,7 +4,7 @@ pub module
 
 must only panic explicitly
 
-part totals, averages, labels, calendar, laws
+part totals, averages, labels, calendar, laws, proofs/totals
 
 import math
 import time

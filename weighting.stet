@@ -1,5 +1,7 @@
 // Says how much each position counts.
 
+part proofs/weighting
+
 import ./spans { Span, are_apart }
 
 // Every position in the span has this weight.
@@ -167,30 +169,6 @@ pub spec fn Weighting.weight_at(self, position: Int) -> Int {
   running_weight(@steps, position + 1) - running_weight(@steps, position)
 }
 
-// A span weighs what its positions do.
-pub proof fn weight_is_by_position(weighting: Weighting, start: Int, end: Int) {
-  require start <= end
-  decreases end - start
-
-  claim weighting.exact_weight(Span(start, end))
-    == range_list(start, end).sum(position => weighting.weight_at(position))
-
-  if start < end { weight_is_by_position(weighting, start, end - 1) }
-}
-
-// No span weighs less than 0, and cutting one in two doesn't change its weight.
-pub proof fn weights_add_up(weighting: Weighting, start: Int, middle: Int, end: Int) {
-  require start <= middle <= end
-
-  claim weighting.exact_weight(Span(start, middle)) >= 0
-  claim weighting.exact_weight(Span(middle, end)) >= 0
-  claim weighting.exact_weight(Span(start, middle)) + weighting.exact_weight(Span(middle, end))
-    == weighting.exact_weight(Span(start, end))
-
-  running_weight_rises(weighting.steps, start, middle)
-  running_weight_rises(weighting.steps, middle, end)
-}
-
 // The steps are in order from the smallest Int, and each carries on from the one before.
 spec fn are_chained(steps: [Step]) -> Bool {
   steps.size > 0
@@ -217,31 +195,4 @@ spec fn running_weight(steps: [Step], position: Int) -> Int {
   last = steps.last() else return 0
   if steps.size == 1 or last.start <= position { return extended(last, position) }
   running_weight(steps[..steps.size - 1], position)
-}
-
-proof fn found_by_step(steps: [Step], at: Int, position: Int) {
-  require 0 <= at < steps.size, steps[at].start <= position
-  require every later in at + 1..steps.size { steps[later].start > position }
-
-  claim running_weight(steps, position) == extended(steps[at], position)
-
-  if at < steps.size - 1 { found_by_step(steps[..steps.size - 1], at, position) }
-}
-
-proof fn running_weight_rises(steps: [Step], low: Int, high: Int) {
-  require are_chained(steps), low <= high
-
-  claim running_weight(steps, low) <= running_weight(steps, high)
-
-  last = steps[steps.size - 1]
-  earlier = steps[..steps.size - 1]
-  if steps.size == 1 or last.start <= low {
-    mul_monotonic(low - last.start, high - last.start, last.weight)
-  } else if high < last.start {
-    running_weight_rises(earlier, low, high)
-  } else {
-    running_weight_rises(earlier, low, last.start)
-    found_by_step(earlier, earlier.size - 1, last.start)
-    mul_nonnegative(high - last.start, last.weight)
-  }
 }

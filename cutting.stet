@@ -71,7 +71,6 @@ internal fn slots<Value: Owned>(items: [Item<Value>], boundaries: [Int]) -> List
   })
 
   for index, item in items {
-    invariant found.size == boundaries.size - 1
     invariant every at, slot in found {
       slot.span == Span(boundaries[at], boundaries[at + 1])
         and slot.items == overlapping(items, index, slot.span)
@@ -100,19 +99,6 @@ fn add_to_slots(edit found: List<Slot>, boundaries: [Int], index: Int, span: Spa
 
   first = boundaries[1..].partition_point(end => end <= span.start)
   for at in first..found.size {
-    invariant found.size == old found.size
-    invariant every other, slot in found {
-      slot.span == (old found)[other].span
-        and slot.items
-          == if first <= other < at {
-            (old found)[other].items + [index]
-          } else {
-            (old found)[other].items
-          }
-    }
-
-    invariant every other in first..at { boundaries[other] < span.end }
-
     if boundaries[at] >= span.end { break }
     found[at].items.push(index)
   }

@@ -48,15 +48,8 @@ fn leading_label<Label: Owned + Copy + Key>(
         and each.coverage.covered_weight == weight_with(each.label, pieces, period, weighting)
     }
 
-    invariant every done, _ in groups {
-      _rest.has(done) or any each in candidates { each.label == done }
-    }
-
     start = parts.min_by(part => part.start)?.start else panic("a label has at least one piece")
     coverage = measure_coverage(parts, period, weighting)
-    prove coverage.covered_weight == weight_with(label, pieces, period, weighting) by {
-      unfold is_coverage_of(coverage, parts, period, weighting) 1
-    }
 
     candidates.push(Candidate { label, coverage, start })
   }

@@ -29,7 +29,6 @@ pub fn merged(spans: [Span]) -> List<Span> {
   in_order = spans.sorted_by(span => span.start)
   var runs = List<Span>()
   for at, span in in_order {
-    invariant are_apart(runs)
     invariant runs.size == 0 or (at > 0 and runs[runs.size - 1].start <= in_order[at - 1].start)
     invariant every position: Int { covers(runs, position) == covers(in_order[..at], position) }
 

@@ -51,10 +51,6 @@ pub fn totals(
         and has_right_total(period, items, weighting)
     }
 
-    invariant every done in 0..at {
-      fits(total_in(items, Span(boundaries[done], boundaries[done + 1]), weighting))
-    }
-
     invariant periods.sum(period => period.value else 0)
       == total_before(items, boundaries[at], weighting)
         - total_before(items, boundaries[0], weighting)

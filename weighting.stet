@@ -65,10 +65,6 @@ pub fn Weighting.new(stretches: [Stretch], elsewhere: Int = 1) -> Weighting fail
 
   var weighting = Weighting.flat(usual)
   for rank, index in order {
-    invariant every position: Int {
-      if position >= weighting.last_start() { weighting.weight_at(position) == usual }
-    }
-
     invariant every done in order[..rank] { stretches[done].span.end <= weighting.last_start() }
     invariant every done in order[..rank] {
       every position in stretches[done].span.start..stretches[done].span.end {

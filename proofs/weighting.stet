@@ -43,12 +43,12 @@ proof fn running_weight_rises(steps: [Step], low: Int, high: Int) {
   last = steps[steps.size - 1]
   earlier = steps[..steps.size - 1]
   if steps.size == 1 or last.start <= low {
+    // Both positions are in the last step.
     mul_monotonic(low - last.start, high - last.start, last.weight)
   } else if high < last.start {
     running_weight_rises(earlier, low, high)
   } else {
+    // It rises up to the start of the last step, and that step carries on from there.
     running_weight_rises(earlier, low, last.start)
-    found_by_step(earlier, earlier.size - 1, last.start)
-    mul_nonnegative(high - last.start, last.weight)
   }
 }

@@ -17,7 +17,9 @@ pub fn averages(
   weighting: Weighting = Weighting.even(),
 ) -> List<Period<F64>> fails CutError | NotFinite {
   claim succeeds == (can_cut(items, boundaries) and items.all(item => item.value.is_finite()))
-  claim if succeeds { is_cut_of(result, items, boundaries, weighting) }
+  claim if succeeds {
+    is_cut_of(result, items, boundaries, weighting) and keeps_values(result, items)
+  }
 
   if items.find_where(item => not item.value.is_finite()) is some(index) {
     fail NotFinite { item: index }

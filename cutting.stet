@@ -246,6 +246,15 @@ pub spec fn is_period_of<Value: Owned>(
     and (period.value is none) == every item in items { not overlaps(item.span, span) }
 }
 
+// Whether each piece has its item's own value.
+pub spec fn keeps_values<Value: Owned>(periods: [Period<Value>], items: [Item<Value>]) -> Bool {
+  every period in periods {
+    every piece in period.pieces {
+      0 <= piece.item < items.size and identical(piece.value, items[piece.item].value)
+    }
+  }
+}
+
 // Whether the coverage counts each position that any part covers, once.
 pub spec fn is_coverage_of(
   coverage: Coverage,

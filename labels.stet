@@ -11,7 +11,10 @@ pub fn labels<Label: Owned + Copy + Key>(
   weighting: Weighting = Weighting.even(),
 ) -> List<Period<Label>> fails CutError {
   claim succeeds == can_cut(items, boundaries)
-  claim if succeeds { is_cut_of(result, items, boundaries, weighting) }
+  claim if succeeds {
+    is_cut_of(result, items, boundaries, weighting) and keeps_values(result, items)
+  }
+
   claim if succeeds {
     every period in result {
       if period.value is some(label) { covers_most(label, period.pieces, period.span, weighting) }

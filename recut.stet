@@ -9,7 +9,7 @@ part totals, averages, labels, calendar, laws, proofs/totals
 import math
 import time
 import ./cutting {
-  Slot, can_cut, is_cut_of, is_coverage_of, is_period_of, measure_coverage, overlapping, overlaps,
+  Slot, can_cut, is_cut_of, is_period_of, keeps_values, measure_coverage, overlapping, overlaps,
   slots, weight_covered,
 }
 import ./spans

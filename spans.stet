@@ -3,7 +3,11 @@
 // The positions from start up to, but not including, end.
 pub data Span { start: Int, end: Int }
 
-pub fn Span.new(start: Int, end: Int) -> Span { Span { start, end } }
+pub fn Span.new(start: Int, end: Int) -> Span {
+  claim result.start == start and result.end == end
+
+  Span { start, end }
+}
 
 // This is an i128 because a span can be longer than the largest Int.
 pub fn Span.length(self) -> i128 { i128(@end) - @start }

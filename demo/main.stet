@@ -28,26 +28,19 @@ fn main() {
   cold_snap = recut.days(date("2027-02-01"), date("2027-02-07"))
   heating = Weighting([Stretch { span: cold_snap, weight: 3 }])
 
-  costs = recut.totals(
-    bills.map(each => Item { span: each.span(), value: each.cost.units }),
-    boundaries,
-    heating,
-  )
-  temperatures = recut.averages(
-    bills.map(each => Item { span: each.span(), value: each.temperature }),
-    boundaries,
-  )
-  tariffs =
-    recut.labels(bills.map(each => Item { span: each.span(), value: each.tariff }), boundaries)
+  cost_items = bills.map(each => Item { span: each.span(), value: each.cost.units })
+  temperature_items = bills.map(each => Item { span: each.span(), value: each.temperature })
+  tariff_items = bills.map(each => Item { span: each.span(), value: each.tariff })
+
+  costs = recut.totals(cost_items, boundaries, heating)
+  temperatures = recut.averages(temperature_items, boundaries)
+  tariffs = recut.labels(tariff_items, boundaries)
 
   Console.print("Earlier  ${Usd.units(costs.before)}")
   for at, period in costs.periods {
     month = Date.from_day_number(period.span.start).year_month()
-    (some(cents), some(degrees), some(tariff)) = (
-      period.value,
-      temperatures[at].value,
-      tariffs[at].value,
-    ) else {
+    values = (period.value, temperatures[at].value, tariffs[at].value)
+    (some(cents), some(degrees), some(tariff)) = values else {
       Console.print("{month}  unknown")
       continue
     }

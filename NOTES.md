@@ -23,3 +23,17 @@ SPEC.md is a short brief. These are the places where it's silent, and what the p
 5. A period lists exactly the pieces that fall in it, and its coverage counts no stretch twice.
 6. An average is weighted by length, and never lies outside the values that went into it.
 7. A period's label is the one that covers most of it.
+
+## Other rules
+- An item's running amount is rounded to the nearest unit at each boundary, with halves going away
+  from 0, and a piece gets the difference. So 100 over three days is 33, 34 and 33, and a refund
+  cancels its bill in every period.
+- Each item is rounded by itself, so a period's total may be off its exact proportion by up to one
+  unit for each of its pieces.
+- A covered period whose share is nothing has a total of 0, and isn't unknown.
+- A tie between labels goes to the one that covers more plain length, then to the one that starts
+  first in the period, and then to the one whose item comes first. A gap never wins.
+- An item with no length is refused, even outside the periods. Record a one-off charge over a span
+  of one position.
+- One boundary makes no periods, and splits the totals into `before` and `after`.
+- Averages and labels report nothing about what falls outside the periods.

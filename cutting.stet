@@ -2,7 +2,7 @@
 
 part proofs/cutting
 
-import ./spans { Span, are_apart, covers, merged }
+import ./spans { Span, are_apart, covers, merged, overlaps }
 import ./weighting { Weighting, weight_is_by_position }
 
 // A value that was recorded over a span.
@@ -186,8 +186,6 @@ pub spec fn is_rising(boundaries: [Int]) -> Bool {
     every j in 0..i { boundaries[j] < boundaries[i] }
   }
 }
-
-pub spec fn overlaps(a: Span, b: Span) -> Bool { max(a.start, b.start) < min(a.end, b.end) }
 
 // The indexes of those of the first `count` items that overlap the span.
 pub spec fn overlapping<Value: Owned>(items: [Item<Value>], count: Int, span: Span) -> [Int] {

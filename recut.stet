@@ -9,10 +9,10 @@ part totals, averages, labels, calendar, laws, proofs/totals
 import math
 import time
 import ./cutting {
-  Slot, can_cut, is_cut_of, is_period_of, keeps_values, measure_coverage, overlapping, overlaps,
-  slots, weight_covered,
+  Slot, can_cut, is_cut_of, is_period_of, keeps_values, measure_coverage, overlapping, slots,
+  weight_covered,
 }
-import ./spans
+import ./spans { overlaps }
 import ./weighting as weightings { weights_add_up }
 
 pub type Span = spans.Span

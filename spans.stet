@@ -51,6 +51,8 @@ pub spec fn covers(spans: [Span], position: Int) -> Bool {
   any span in spans { span.start <= position < span.end }
 }
 
+pub spec fn overlaps(a: Span, b: Span) -> Bool { max(a.start, b.start) < min(a.end, b.end) }
+
 // The runs are in order, none is empty, and no two touch.
 pub spec fn are_apart(runs: [Span]) -> Bool {
   every i, run in runs {

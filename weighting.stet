@@ -2,7 +2,7 @@
 
 part proofs/weighting
 
-import ./spans { Span, are_apart }
+import ./spans { Span, are_apart, overlaps }
 
 // Every position in the span has this weight.
 pub data Stretch { span: Span, weight: Int }
@@ -53,6 +53,8 @@ pub fn Weighting.even() -> Weighting {
 // stretches may be in any order. They mustn't overlap, since there'd be no telling whether their
 // weights were meant to add, multiply or replace each other.
 pub fn Weighting.new(stretches: [Stretch], elsewhere: Int = 1) -> Weighting fails WeightingError {
+  claim succeeds == can_weigh(stretches, elsewhere)
+  claim if fails WeightingError(error) { is_at_fault(error, stretches, elsewhere) }
   claim if succeeds {
     every position in Int.min_value()..Int.max_value() {
       has_given_weight(result.weight_at(position), position, stretches, elsewhere)
@@ -66,6 +68,12 @@ pub fn Weighting.new(stretches: [Stretch], elsewhere: Int = 1) -> Weighting fail
   var weighting = Weighting.flat(usual)
   for rank, index in order {
     invariant every done in order[..rank] { stretches[done].span.end <= weighting.last_start() }
+    invariant every done in order[..rank] {
+      every other in order[..rank] {
+        done == other or not overlaps(stretches[done].span, stretches[other].span)
+      }
+    }
+
     invariant every done in order[..rank] {
       every position in stretches[done].span.start..stretches[done].span.end {
         weighting.weight_at(position) == stretches[done].weight
@@ -81,11 +89,16 @@ pub fn Weighting.new(stretches: [Stretch], elsewhere: Int = 1) -> Weighting fail
     span = stretches[index].span
     if span.is_empty() { fail :empty_stretch(index) }
     weight = Weight.of(stretches[index].weight) else fail :negative_weight(index)
-    if span.start < weighting.last_start() { fail :overlapping_stretches(order[rank - 1], index) }
+    if span.start < weighting.last_start() {
+      prove order[rank - 1] != index and overlaps(stretches[order[rank - 1]].span, span)
+      fail :overlapping_stretches(order[rank - 1], index)
+    }
+
     weighting.change_at(span.start, weight)
     weighting.change_at(span.end, usual)
   }
 
+  prove every index in 0..stretches.size { order.has(index) }
   weighting
 }
 
@@ -145,6 +158,29 @@ fn Weighting.weight_up_to(self, position: Int) -> i128 {
   at = @steps.partition_point(step => step.start <= position) - 1
   proof found_by_step(@steps, at, position)
   @steps[at].weight_up_to(position)
+}
+
+// No weight is negative, no stretch is empty, and no two stretches share a position.
+pub spec fn can_weigh(stretches: [Stretch], elsewhere: Int) -> Bool {
+  elsewhere >= 0
+    and (every each in stretches { each.span.start < each.span.end and each.weight >= 0 })
+    and every i in 0..stretches.size {
+      every j in 0..stretches.size { i == j or not overlaps(stretches[i].span, stretches[j].span) }
+    }
+}
+
+// Whether what the error says of the input is true.
+pub spec fn is_at_fault(error: WeightingError, stretches: [Stretch], elsewhere: Int) -> Bool {
+  match error {
+    :empty_stretch(i) =>
+      0 <= i < stretches.size and stretches[i].span.end <= stretches[i].span.start
+    :negative_weight(i) => 0 <= i < stretches.size and stretches[i].weight < 0
+    :negative_weight_elsewhere => elsewhere < 0
+    :overlapping_stretches(i, j) => 0 <= i < stretches.size
+      and 0 <= j < stretches.size
+      and i != j
+      and overlaps(stretches[i].span, stretches[j].span)
+  }
 }
 
 spec fn has_given_weight(weight: Int, position: Int, stretches: [Stretch], elsewhere: Int) -> Bool {

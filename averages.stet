@@ -17,6 +17,11 @@ pub fn averages(
   weighting: Weighting = Weighting.even(),
 ) -> List<Period<F64>> fails CutError | NotFinite {
   claim succeeds == (can_cut(items, boundaries) and items.all(item => item.value.is_finite()))
+  claim if fails CutError(error) { is_at_fault(error, items, boundaries) }
+  claim if fails NotFinite(error) {
+    0 <= error.item < items.size and not items[error.item].value.is_finite()
+  }
+
   claim if succeeds {
     is_cut_of(result, items, boundaries, weighting) and keeps_values(result, items)
   }

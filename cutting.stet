@@ -48,6 +48,7 @@ internal data Slot { span: Span, items: List<Int> }
 internal fn slots<Value: Owned>(items: [Item<Value>], boundaries: [Int]) -> List<Slot>
     fails CutError {
   claim succeeds == can_cut(items, boundaries)
+  claim if fails CutError(error) { is_at_fault(error, items, boundaries) }
   claim if succeeds { result.size == boundaries.size - 1 }
   claim if succeeds {
     every at, slot in result {
@@ -179,6 +180,19 @@ pub spec fn can_cut<Value: Owned>(items: [Item<Value>], boundaries: [Int]) -> Bo
   boundaries.size > 0
     and is_rising(boundaries)
     and every item in items { item.span.start < item.span.end }
+}
+
+// Whether what the error says of the input is true.
+pub spec fn is_at_fault<Value: Owned>(
+  error: CutError,
+  items: [Item<Value>],
+  boundaries: [Int],
+) -> Bool {
+  match error {
+    :no_boundaries => boundaries.size == 0
+    :boundary_out_of_order(i) => 0 < i < boundaries.size and boundaries[i] <= boundaries[i - 1]
+    :empty_item(i) => 0 <= i < items.size and items[i].span.end <= items[i].span.start
+  }
 }
 
 pub spec fn is_rising(boundaries: [Int]) -> Bool {

@@ -11,6 +11,7 @@ pub fn labels<Label: Owned + Copy + Key>(
   weighting: Weighting = Weighting.even(),
 ) -> List<Period<Label>> fails CutError {
   claim succeeds == can_cut(items, boundaries)
+  claim if fails CutError(error) { is_at_fault(error, items, boundaries) }
   claim if succeeds {
     is_cut_of(result, items, boundaries, weighting) and keeps_values(result, items)
   }

@@ -28,6 +28,8 @@ pub fn totals(
   weighting: Weighting = Weighting.even(),
 ) -> Totals fails CutError | TooLarge {
   claim succeeds == (can_cut(items, boundaries) and totals_fit(items, boundaries, weighting))
+  claim if fails CutError(error) { is_at_fault(error, items, boundaries) }
+  claim if fails TooLarge(error) { is_too_large(error, items, boundaries, weighting) }
   claim if succeeds { is_cut_of(result.periods, items, boundaries, weighting) }
   claim if succeeds {
     every period in result.periods { has_right_total(period, items, weighting) }
@@ -189,4 +191,20 @@ pub spec fn totals_fit(items: [Item<Int>], boundaries: [Int], weighting: Weighti
     and every at in 0..boundaries.size - 1 {
       fits(total_in(items, Span(boundaries[at], boundaries[at + 1]), weighting))
     }
+}
+
+// Whether the total that the error names really doesn't fit.
+pub spec fn is_too_large(
+  error: TooLarge,
+  items: [Item<Int>],
+  boundaries: [Int],
+  weighting: Weighting,
+) -> Bool {
+  last = boundaries.last() else return false
+  match error {
+    :period(at) => 0 <= at < boundaries.size - 1
+      and not fits(total_in(items, Span(boundaries[at], boundaries[at + 1]), weighting))
+    :before => not fits(total_before(items, boundaries[0], weighting))
+    :after => not fits(items.sum(item => item.value) - total_before(items, last, weighting))
+  }
 }

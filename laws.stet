@@ -1,4 +1,4 @@
-// Rules about totals that follow from the claims of `totals`. Nothing here is compiled.
+// Rules that follow from the claims of `totals`, `averages` and `labels`. Nothing here is compiled.
 
 part of recut
 
@@ -26,6 +26,79 @@ pub proof fn fine_adds_up_to_coarse(
   }
 }
 
+// The same holds for each item by itself: its fine pieces add up to its coarse piece.
+pub proof fn fine_pieces_add_up_to_coarse(
+  items: [Item<Int>],
+  weighting: Weighting,
+  coarse: [Int],
+  fine: [Int],
+  at: Int,
+  from: Int,
+  to: Int,
+  index: Int,
+) {
+  require 0 <= at < coarse.size - 1, 0 <= from <= to < fine.size, 0 <= index < items.size
+  require coarse[at] == fine[from], coarse[at + 1] == fine[to]
+
+  claim if totals(items, coarse, weighting) returns large
+      and totals(items, fine, weighting) returns small {
+    amount_from(index, large.periods[at].pieces)
+      == small.periods[from..to].sum(period => amount_from(index, period.pieces))
+  }
+
+  if totals(items, coarse, weighting) returns large {
+    neighbors_add_up_for_item(large.periods, items, coarse, weighting, at, at + 1, index)
+  }
+
+  if totals(items, fine, weighting) returns small {
+    neighbors_add_up_for_item(small.periods, items, fine, weighting, from, to, index)
+  }
+}
+
+// A coarse period is unknown exactly when all of its fine ones are, for each kind of value.
+pub proof fn coarse_is_unknown_when_fine_are(
+  amounts: [Item<Int>],
+  readings: [Item<F64>],
+  names: [Item<Text>],
+  weighting: Weighting,
+  coarse: [Int],
+  fine: [Int],
+  at: Int,
+  from: Int,
+  to: Int,
+) {
+  require 0 <= at < coarse.size - 1, 0 <= from <= to < fine.size
+  require coarse[at] == fine[from], coarse[at + 1] == fine[to]
+
+  claim if totals(amounts, coarse, weighting) returns large
+      and totals(amounts, fine, weighting) returns small {
+    (large.periods[at].value is none)
+      == every period in small.periods[from..to] { period.value is none }
+  }
+
+  claim if averages(readings, coarse, weighting) returns large
+      and averages(readings, fine, weighting) returns small {
+    (large[at].value is none) == every period in small[from..to] { period.value is none }
+  }
+
+  claim if labels(names, coarse, weighting) returns large
+      and labels(names, fine, weighting) returns small {
+    (large[at].value is none) == every period in small[from..to] { period.value is none }
+  }
+
+  if totals(amounts, fine, weighting) returns small {
+    neighbors_are_unknown(small.periods, amounts, fine, weighting, from, to)
+  }
+
+  if averages(readings, fine, weighting) returns small {
+    neighbors_are_unknown(small, readings, fine, weighting, from, to)
+  }
+
+  if labels(names, fine, weighting) returns small {
+    neighbors_are_unknown(small, names, fine, weighting, from, to)
+  }
+}
+
 // The share of any part of an item is less than one unit from its exact proportion. It never has
 // the opposite sign to the item's value, and is never more than all of it.
 pub proof fn shares_are_fair(item: Item<Int>, span: Span, weighting: Weighting) {
@@ -43,4 +116,9 @@ pub proof fn shares_are_fair(item: Item<Int>, span: Span, weighting: Weighting) 
   rounding_is_close(item.value, earlier, whole)
   rounding_is_close(item.value, earlier + part, whole)
   prove amount == rounded(item.value, earlier + part, whole) - rounded(item.value, earlier, whole)
+}
+
+// What the item at this index has among the pieces, which is 0 if none of them is from it.
+pub spec fn amount_from(index: Int, pieces: [Piece<Int>]) -> Int {
+  pieces.sum(piece => if piece.item == index { piece.value } else { 0 })
 }

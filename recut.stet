@@ -9,8 +9,8 @@ part totals, averages, labels, calendar, laws, proofs/totals
 import math
 import time
 import ./cutting {
-  Slot, can_cut, is_at_fault, is_cut_of, is_period_of, keeps_values, measure_coverage, overlapping,
-  slots, weight_covered,
+  Slot, can_cut, is_at_fault, is_cut_of, is_period_of, keeps_values, measure_coverage,
+  neighbors_are_unknown, overlapping, slots, weight_covered,
 }
 import ./spans { overlaps }
 import ./weighting as weightings { weights_add_up }

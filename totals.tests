@@ -85,6 +85,19 @@ test "single positions add up to any coarser periods" (scene: Scene<i32>) {
   }
 }
 
+test "an item's single positions add up to each of its pieces" (scene: Scene<i32>) {
+  items = widened(scene)
+  days = totals(items, positions(Span(-12, 13)), scene.weighting()).periods
+  fine = days.flat_map(day => day.pieces)
+  for period in totals(items, scene.boundaries(), scene.weighting()).periods {
+    for piece in period.pieces {
+      own = fine.filter(each => each.item == piece.item and is_in(each.span.start, period.span))
+      expect piece.value == own.sum(each => each.value)
+      expect piece.weight == own.sum(each => each.weight)
+    }
+  }
+}
+
 test "a refund cancels its bill in every period" (scene: Scene<i32>) {
   items = widened(scene).flat_map(bill => [bill, Item { ..bill, value: -bill.value }].list())
   spread = totals(items, scene.boundaries(), scene.weighting())

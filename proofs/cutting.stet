@@ -30,3 +30,24 @@ proof fn runs_count_once(runs: [Span], start: Int, end: Int, weighting: Weightin
         + range_list(last.end, end)
   }
 }
+
+// Neighboring periods are all unknown exactly when no item overlaps the span that they make.
+pub proof fn neighbors_are_unknown<Value: Owned>(
+  periods: [Period<Value>],
+  items: [Item<Value>],
+  boundaries: [Int],
+  weighting: Weighting,
+  from: Int,
+  to: Int,
+) {
+  require 0 <= from <= to <= periods.size
+  require is_rising(boundaries), is_cut_of(periods, items, boundaries, weighting)
+
+  claim (every at in from..to { periods[at].value is none }) == every item in items {
+    not overlaps(item.span, Span(boundaries[from], boundaries[to]))
+  }
+
+  if from < to {
+    neighbors_are_unknown(periods, items, boundaries, weighting, from, to - 1)
+  }
+}

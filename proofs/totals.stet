@@ -54,6 +54,55 @@ proof fn neighbors_add_up(
   }
 }
 
+// An item has one piece in a period that it overlaps, and no share in any other.
+proof fn item_has_its_share(
+  pieces: [Piece<Int>],
+  items: [Item<Int>],
+  count: Int,
+  span: Span,
+  weighting: Weighting,
+  index: Int,
+) {
+  require 0 <= count <= items.size, 0 <= index < items.size, span.start < span.end
+  require items[index].span.start < items[index].span.end
+  require pieces.size == overlapping(items, count, span).size
+  require every at, piece in pieces {
+    piece.item == overlapping(items, count, span)[at]
+      and (piece.item != index or piece.value == exact_share(items[index], span, weighting))
+  }
+
+  claim amount_from(index, pieces)
+    == if index < count { exact_share(items[index], span, weighting) } else { 0 }
+
+  if count > 0 {
+    earlier = if overlaps(items[count - 1].span, span) { pieces[..pieces.size - 1] } else { pieces }
+    item_has_its_share(earlier, items, count - 1, span, weighting, index)
+  }
+}
+
+proof fn neighbors_add_up_for_item(
+  periods: [Period<Int>],
+  items: [Item<Int>],
+  boundaries: [Int],
+  weighting: Weighting,
+  from: Int,
+  to: Int,
+  index: Int,
+) {
+  require 0 <= from <= to <= periods.size, 0 <= index < items.size
+  require can_cut(items, boundaries), is_cut_of(periods, items, boundaries, weighting)
+  require every period in periods { has_right_total(period, items, weighting) }
+
+  claim periods[from..to].sum(period => amount_from(index, period.pieces))
+    == exact_share(items[index], Span(boundaries[from], boundaries[to]), weighting)
+
+  if from < to {
+    neighbors_add_up_for_item(periods, items, boundaries, weighting, from, to - 1, index)
+    last = periods[to - 1]
+    item_has_its_share(last.pieces, items, items.size, last.span, weighting, index)
+  }
+}
+
 proof fn rounding_is_close(value: Int, part: Int, whole: Int) {
   require 0 <= part <= whole, whole > 0
 

@@ -4,12 +4,12 @@ pub module
 
 must only panic explicitly
 
-part totals, averages, labels, calendar, laws, proofs/totals
+part totals, averages, labels, calendar, laws, proofs/calendar, proofs/totals
 
 import math
 import time
 import ./cutting {
-  Slot, can_cut, is_at_fault, is_cut_of, is_period_of, keeps_values, measure_coverage,
+  Slot, can_cut, is_at_fault, is_cut_of, is_period_of, is_rising, keeps_values, measure_coverage,
   neighbors_are_unknown, overlapping, slots, weight_covered,
 }
 import ./spans { overlaps }

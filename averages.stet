@@ -39,9 +39,28 @@ pub fn averages(
 fn average(pieces: [Piece<F64>]) -> F64? {
   if pieces.is_empty() { return none }
 
+  // Rounding a weight would spoil a mean whose values nearly cancel. So a piece whose weight has
+  // too many digits for a float is entered in parts that add up to it.
   is_weightless = pieces.all(piece => piece.weight == 0)
-  weights = pieces.map(piece => F64(if is_weightless { piece.span.length() } else { piece.weight }))
-  weighted_mean(pieces.map(piece => piece.value), weights)
+  var values = List<F64>(), weights = List<F64>()
+  for piece in pieces {
+    for part in short_parts(if is_weightless { piece.span.length() } else { piece.weight }) {
+      if part == 0 { continue }
+      values.push(piece.value)
+      weights.push(F64(part))
+    }
+  }
+
+  weighted_mean(values, weights)
+}
+
+// Each part has at most 53 binary digits in a row, and then zeros, so a float holds it exactly.
+fn short_parts(weight: i128) -> [i128; 3] {
+  claim result[0] + result[1] + result[2] == weight
+
+  low = weight % (1 << 53)
+  middle = (weight - low) % (1 << 106)
+  [low, middle, weight - low - middle]
 }
 
 fn weighted_mean(values: [F64], weights: [F64]) -> F64 {

@@ -1,3 +1,5 @@
+import big { Integer }
+import random { Rng }
 import ./helpers { Scene, is_in, item, positions, stretch }
 
 fn means(
@@ -86,4 +88,79 @@ test "an average lies among its values, whatever their order" (scene: Scene<F64>
 
   expect means(items.reversed(), scene.boundaries(), scene.weighting())
     == periods.map(period => period.value)
+}
+
+// Every finite float is a whole number of these units, which are each 2^-1074.
+fn in_smallest_units(value: F64) -> Integer {
+  (fraction, exponent) = value.frexp()
+  digits = Integer.from_float(fraction.ldexp(53)) else panic("the value is finite")
+  digits.shl(exponent + 1074).shr(53)
+}
+
+// Works out the mean with no rounding at all, and then returns the nearest float.
+fn true_mean(pieces: [Piece<F64>]) -> F64 {
+  by_length = pieces.all(piece => piece.weight == 0)
+  var sum = Integer.from_int(0), total = Integer.from_int(0)
+  for piece in pieces {
+    weight = Integer.from_i128(if by_length { piece.span.length() } else { piece.weight })
+    sum = sum.add(in_smallest_units(piece.value).mul(weight))
+    total = total.add(weight)
+  }
+
+  sum.divide_to_float(total.shl(1074)) else panic("a mean is no larger than its values")
+}
+
+// The sum, the total weight and their quotient are each rounded once, so a mean may be three floats
+// away from the nearest one.
+fn expect_true_means(items: [Item<F64>], boundaries: [Int], weighting: Weighting) {
+  for period in averages(items, boundaries, weighting) {
+    mean = period.value else continue
+    var low = true_mean(period.pieces), high = low
+    for _ in 0..3 {
+      (low, high) = (low.nextafter(-F64.infinity()), high.nextafter(F64.infinity()))
+    }
+
+    expect low <= mean
+    expect mean <= high
+  }
+}
+
+// Returns a number from 0 up, whose count of bits is as likely to be small as large.
+fn of_any_size(edit rng: Rng, most_bits: Int) -> Int {
+  Int(rng.next() >> 1 >> (63 - rng.between(0, most_bits)))
+}
+
+// Returns a finite float with any sign and digits, and an exponent near this one of the 2047.
+fn float_near(edit rng: Rng, exponent: Int, spread: Int) -> F64 {
+  drawn = rng.between(exponent - spread, exponent + spread).clamp(0, 2046)
+  F64.from_bits((rng.next() & 0x800f_ffff_ffff_ffff) | (u64(drawn) << 52))
+}
+
+// Values of like size all show in their mean, where one that's far larger would hide the rest. So
+// most rounds draw them close together, and some add an item that nearly cancels another.
+test "an average is its true mean, for values, spans and weights of any size" (seed: u64) {
+  var rng = random.new(seed)
+  for _ in 0..30 {
+    exponent = [0, 2046, rng.below(2047)][rng.below(3)]
+    spread = [0, 3, 60, 2046][rng.below(4)]
+    reach = of_any_size(edit rng, 61) + 1
+    var items = List<Item<F64>>()
+    for _ in 0..rng.between(1, 4) {
+      start = rng.between(-reach, reach)
+      end = start + rng.between(1, reach)
+      value = float_near(edit rng, exponent, spread)
+      items.push(item(start, end, value))
+      if rng.chance(0.3) { items.push(item(start, end + 1, -value)) }
+    }
+
+    heavy = stretch(0, rng.between(1, reach), of_any_size(edit rng, 63))
+    weighting = Weighting([heavy], elsewhere: of_any_size(edit rng, 63))
+    expect_true_means(items, [-2 * reach, rng.between(-reach, reach), 2 * reach], weighting)
+  }
+}
+
+test "values that nearly cancel leave their true mean, though no float holds their weights" {
+  long = 1 << 60
+  items = [item(0, long + 1, 3e20), item(0, long, -3e20)]
+  expect means(items, [0, long + 1]) == [3e20 / 2.0.powi(61)]
 }

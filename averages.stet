@@ -26,19 +26,81 @@ pub fn averages(
     is_cut_of(result, items, boundaries, weighting) and keeps_values(result, items)
   }
 
+  claim if succeeds {
+    every period in result {
+      if period.value is some(mean) { lies_among(mean, period.pieces) }
+    }
+  }
+
+  claim if succeeds {
+    every period in result {
+      if period.value is some(mean) and weighted_mean(period.pieces) returns estimate {
+        stands_for(mean, estimate, period.pieces)
+      }
+    }
+  }
+
   if items.find_where(item => not item.value.is_finite()) is some(index) {
     fail NotFinite { item: index }
   }
 
-  slots(items, boundaries).map(slot => {
-    pieces = slot.pieces(items, weighting)
-    slot.period(average(pieces), pieces, weighting)
-  })
+  slots(items, boundaries).map(slot => period_with_average(slot, items, weighting))
+}
+
+fn period_with_average(slot: Slot, items: [Item<F64>], weighting: Weighting) -> Period<F64> {
+  proved require slot.items == overlapping(items, items.size, slot.span)
+  proved require slot.span.start < slot.span.end
+  proved require every item in items { item.value.is_finite() }
+  claim is_period_of(result, items, slot.span, weighting)
+  claim every piece in result.pieces { identical(piece.value, items[piece.item].value) }
+  claim if result.value is some(mean) { lies_among(mean, result.pieces) }
+  claim if result.value is some(mean) and weighted_mean(result.pieces) returns estimate {
+    stands_for(mean, estimate, result.pieces)
+  }
+
+  pieces = slot.pieces(items, weighting)
+  prove every piece in pieces { piece.weight >= 0 } by {
+    weights_add_up(weighting, piece.span.start, piece.span.start, piece.span.end)
+  }
+
+  slot.period(average(pieces), pieces, weighting)
 }
 
 fn average(pieces: [Piece<F64>]) -> F64? {
+  proved require every piece in pieces { piece.value.is_finite() and piece.weight >= 0 }
+  claim (result is none) == pieces.is_empty()
+  claim if result is some(mean) { lies_among(mean, pieces) }
+  claim if result is some(mean) and weighted_mean(pieces) returns estimate {
+    stands_for(mean, estimate, pieces)
+  }
+
   if pieces.is_empty() { return none }
 
+  mean = weighted_mean(pieces)
+  if mean.is_nan() { panic("the mean of finite values is a number") }
+
+  // Rounding can take the mean just past the values that count, even if they're all the same.
+  is_weightless = pieces.all(piece => piece.weight == 0)
+  var lowest = F64.infinity(), highest = -F64.infinity()
+  for at, piece in pieces {
+    invariant lowest == F64.infinity()
+      or any each in pieces { counts(each, pieces) and each.value == lowest }
+    invariant highest == -F64.infinity()
+      or any each in pieces { counts(each, pieces) and each.value == highest }
+    invariant every each in pieces[..at] {
+      if counts(each, pieces) { lowest <= each.value <= highest }
+    }
+
+    if is_weightless or piece.weight > 0 {
+      (lowest, highest) = (min(lowest, piece.value), max(highest, piece.value))
+    }
+  }
+
+  mean.clamp(lowest, highest)
+}
+
+// Returns the mean to within three floats, which may take it past the values or to infinity.
+fn weighted_mean(pieces: [Piece<F64>]) -> F64 {
   // Rounding a weight would spoil a mean whose values nearly cancel. So a piece whose weight has
   // too many digits for a float is entered in parts that add up to it.
   is_weightless = pieces.all(piece => piece.weight == 0)
@@ -51,7 +113,12 @@ fn average(pieces: [Piece<F64>]) -> F64? {
     }
   }
 
-  weighted_mean(values, weights)
+  // The weights are scaled to add up to less than 1, so that the sum can't overflow. The scale is a
+  // power of two, which loses nothing. Exact sums make the order of the items irrelevant.
+  total = math.exact_sum(weights)
+  (scaled_total, _) = total.frexp()
+  scale = scaled_total / total
+  math.exact_dot(values, weights.map(weight => weight * scale)) / scaled_total
 }
 
 // Each part has at most 53 binary digits in a row, and then zeros, so a float holds it exactly.
@@ -63,23 +130,27 @@ fn short_parts(weight: i128) -> [i128; 3] {
   [low, middle, weight - low - middle]
 }
 
-fn weighted_mean(values: [F64], weights: [F64]) -> F64 {
-  require values.size == weights.size, values.size > 0
+// The claims are written in terms of these definitions.
 
-  // The weights are scaled to add up to less than 1, so that the sum can't overflow. The scale is a
-  // power of two, which loses nothing. Exact sums make the order of the items irrelevant.
-  total = math.exact_sum(weights)
-  (scaled_total, _) = total.frexp()
-  scale = scaled_total / total
-  mean = math.exact_dot(values, weights.map(weight => weight * scale)) / scaled_total
+// A piece that weighs 0 counts for nothing beside any other.
+spec fn counts(piece: Piece<F64>, pieces: [Piece<F64>]) -> Bool {
+  piece.weight > 0 or every other in pieces { other.weight == 0 }
+}
 
-  // Rounding can take the mean just past the values that count, even if they're all the same.
-  var lowest = F64.infinity(), highest = -F64.infinity()
-  for index, value in values {
-    if weights[index] > 0.0 {
-      (lowest, highest) = (min(lowest, value), max(highest, value))
+// Whether the number is between two values that count, or equal to one. It can't be if it's NaN.
+pub spec fn lies_among(number: F64, pieces: [Piece<F64>]) -> Bool {
+  (any piece in pieces { counts(piece, pieces) and piece.value <= number })
+    and any piece in pieces { counts(piece, pieces) and number <= piece.value }
+}
+
+// Whether the mean is the estimate, or if that's outside the values that count, the nearest of
+// them.
+pub spec fn stands_for(mean: F64, estimate: F64, pieces: [Piece<F64>]) -> Bool {
+  mean == estimate
+    or (every piece in pieces {
+      if counts(piece, pieces) { estimate < mean <= piece.value }
+    })
+    or every piece in pieces {
+      if counts(piece, pieces) { piece.value <= mean < estimate }
     }
-  }
-
-  mean.clamp(lowest, highest)
 }

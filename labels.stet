@@ -22,6 +22,12 @@ pub fn labels<Label: Owned + Copy + Key>(
     }
   }
 
+  claim if succeeds {
+    every period in result {
+      if period.value is some(label) { wins_ties(label, period.pieces, period.span, weighting) }
+    }
+  }
+
   slots(items, boundaries).map(slot => {
     pieces = slot.pieces(items, weighting)
     slot.period(leading_label(pieces, slot.span, weighting), pieces, weighting)
@@ -43,6 +49,7 @@ fn leading_label<Label: Owned + Copy + Key>(
 
   claim (result is none) == pieces.is_empty()
   claim if result is some(label) { covers_most(label, pieces, period, weighting) }
+  claim if result is some(label) { wins_ties(label, pieces, period, weighting) }
 
   var candidates = List<Candidate<Label>>()
   groups = spans_by_label(pieces)
@@ -51,6 +58,14 @@ fn leading_label<Label: Owned + Copy + Key>(
       groups.has(each.label)
         and each.coverage.covered_weight == weight_with(each.label, pieces, period, weighting)
     }
+
+    invariant every each in candidates {
+      each.coverage.covered_length == length_with(each.label, pieces, period)
+        and each.start == earliest_start(spans_with(each.label, pieces))
+    }
+
+    invariant candidates.size + _rest.size() == groups.size
+    invariant every at, each in candidates { each.label == groups.keys()[at] }
 
     start = parts.min_by(part => part.start)?.start else panic("a label has at least one piece")
     coverage = measure_coverage(parts, period, weighting)
@@ -76,6 +91,15 @@ fn winner<Label: Owned + Copy>(candidates: [Candidate<Label>]) -> Candidate<Labe
     every each in candidates { each.coverage.covered_weight <= best.coverage.covered_weight }
   }
 
+  claim if result is some(best) {
+    any place, chosen in candidates {
+      identical(chosen, best) and every at, each in candidates {
+        (each.coverage.covered_weight, each.coverage.covered_length, -each.start, -at)
+          <= (best.coverage.covered_weight, best.coverage.covered_length, -best.start, -place)
+      }
+    }
+  }
+
   candidates.max_by(
     each => (each.coverage.covered_weight, each.coverage.covered_length, -i128(each.start))
   )
@@ -88,6 +112,7 @@ fn spans_by_label<Label: Owned + Copy + Key>(pieces: [Piece<Label>]) -> Map<Labe
   }
 
   claim every label, parts in result { parts.size > 0 and parts == spans_with(label, pieces) }
+  claim are_in_order(result.keys(), pieces)
 
   var groups = Map<Label, List<Span>>()
   for at, piece in pieces {
@@ -98,6 +123,9 @@ fn spans_by_label<Label: Owned + Copy + Key>(pieces: [Piece<Label>]) -> Map<Labe
     invariant every label, parts in groups {
       parts.size > 0 and parts == spans_with(label, pieces[..at])
     }
+
+    invariant are_in_order(groups.keys(), pieces)
+    invariant every label in groups.keys() { first_with(label, pieces) < at }
 
     groups.get_or_insert(piece.value, []).push(piece.span)
   }
@@ -117,6 +145,61 @@ pub spec fn covers_most<Label: Owned + Key>(
   pieces.any(piece => piece.value == label) and every rival in pieces {
     weight_with(rival.value, pieces, period, weighting)
       <= weight_with(label, pieces, period, weighting)
+  }
+}
+
+// Whether the label wins against each one that covers as much weight: by covering more length, or
+// else by starting first, or else by having the earlier item.
+pub spec fn wins_ties<Label: Owned + Key>(
+  label: Label,
+  pieces: [Piece<Label>],
+  period: Span,
+  weighting: Weighting,
+) -> Bool {
+  every rival in pieces {
+    if weight_with(rival.value, pieces, period, weighting)
+        == weight_with(label, pieces, period, weighting) {
+      tie_rank(label, pieces, period) <= tie_rank(rival.value, pieces, period)
+    }
+  }
+}
+
+spec fn tie_rank<Label: Owned + Key>(
+  label: Label,
+  pieces: [Piece<Label>],
+  period: Span,
+) -> (Int, Int, Int) {
+  (
+    -length_with(label, pieces, period),
+    earliest_start(spans_with(label, pieces)),
+    first_with(label, pieces),
+  )
+}
+
+spec fn length_with<Label: Owned + Key>(label: Label, pieces: [Piece<Label>], period: Span) -> Int {
+  range_list(period.start, period.end)
+    .count(position => covers(spans_with(label, pieces), position))
+}
+
+spec fn earliest_start(parts: [Span]) -> Int {
+  claim every part in parts { result <= part.start }
+  claim parts.size == 0 or any part in parts { result == part.start }
+
+  last = parts.last() else return 0
+  if parts.size == 1 {
+    last.start
+  } else {
+    min(earliest_start(parts[..parts.size - 1]), last.start)
+  }
+}
+
+spec fn first_with<Label: Owned + Key>(label: Label, pieces: [Piece<Label>]) -> Int {
+  pieces.find_where(piece => piece.value == label) else pieces.size
+}
+
+spec fn are_in_order<Label: Owned + Key>(names: [Label], pieces: [Piece<Label>]) -> Bool {
+  every i in 0..names.size {
+    every j in 0..i { first_with(names[j], pieces) < first_with(names[i], pieces) }
   }
 }
 

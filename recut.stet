@@ -12,7 +12,7 @@ import ./cutting {
   Slot, can_cut, is_at_fault, is_cut_of, is_period_of, is_rising, keeps_values, measure_coverage,
   neighbors_are_unknown, overlapping, slots, weight_covered,
 }
-import ./spans { overlaps }
+import ./spans { covers, overlaps }
 import ./weighting as weightings { weights_add_up }
 
 pub type Span = spans.Span

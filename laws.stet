@@ -118,6 +118,47 @@ pub proof fn shares_are_fair(item: Item<Int>, span: Span, weighting: Weighting) 
   prove amount == rounded(item.value, earlier + part, whole) - rounded(item.value, earlier, whole)
 }
 
+// A refund gets exactly the opposite of its bill's share, wherever it's cut.
+pub proof fn refund_cancels_bill(
+  bill: Item<Int>,
+  refund: Item<Int>,
+  span: Span,
+  weighting: Weighting,
+) {
+  require refund.span == bill.span, refund.value == -bill.value
+
+  claim exact_share(bill, span, weighting) + exact_share(refund, span, weighting) == 0
+}
+
+// A period is complete exactly when each of its positions is in some item. The three calls all
+// claim `is_period_of` for each period that they return.
+pub proof fn complete_means_no_gap<Value: Owned>(
+  period: Period<Value>,
+  items: [Item<Value>],
+  weighting: Weighting,
+) {
+  require period.span.start < period.span.end, is_period_of(period, items, period.span, weighting)
+
+  claim period.coverage.is_complete() == every position in period.span.start..period.span.end {
+    any item in items { item.span.start <= position < item.span.end }
+  }
+
+  spec parts = period.pieces.map(piece => piece.span)
+  full_count_leaves_no_gap(parts, period.span.start, period.span.end)
+  spec indexes = overlapping(items, items.size, period.span)
+  prove every index, item in items {
+    if overlaps(item.span, period.span) { indexes.has(index) }
+  }
+
+  prove every at, index in indexes {
+    period.pieces[at].item == index and parts[at] == items[index].span.intersection(period.span)
+  }
+
+  prove every position in period.span.start..period.span.end {
+    covers(parts, position) == any item in items { item.span.start <= position < item.span.end }
+  }
+}
+
 // What the item at this index has among the pieces, which is 0 if none of them is from it.
 pub spec fn amount_from(index: Int, pieces: [Piece<Int>]) -> Int {
   pieces.sum(piece => if piece.item == index { piece.value } else { 0 })

@@ -9,8 +9,8 @@ part totals, averages, labels, calendar, laws, proofs/calendar, proofs/totals
 import math
 import time
 import ./cutting {
-  Slot, can_cut, is_at_fault, is_cut_of, is_period_of, is_rising, keeps_values, measure_coverage,
-  neighbors_are_unknown, overlapping, slots, weight_covered,
+  Slot, can_cut, full_count_leaves_no_gap, is_at_fault, is_cut_of, is_period_of, is_rising,
+  keeps_values, measure_coverage, neighbors_are_unknown, overlapping, slots, weight_covered,
 }
 import ./spans { covers, overlaps }
 import ./weighting as weightings { weights_add_up }

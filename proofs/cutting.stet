@@ -51,3 +51,13 @@ pub proof fn neighbors_are_unknown<Value: Owned>(
     neighbors_are_unknown(periods, items, boundaries, weighting, from, to - 1)
   }
 }
+
+pub proof fn full_count_leaves_no_gap(parts: [Span], start: Int, end: Int) {
+  require start <= end
+  decreases end - start
+
+  claim (range_list(start, end).count(position => covers(parts, position)) == end - start)
+    == every position in start..end { covers(parts, position) }
+
+  if start < end { full_count_leaves_no_gap(parts, start, end - 1) }
+}

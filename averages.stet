@@ -16,6 +16,7 @@ pub fn averages(
   boundaries: [Int],
   weighting: Weighting = Weighting.even(),
 ) -> List<Period<F64>> fails CutError | NotFinite {
+  claim never panics except [mean_is_nan]
   claim succeeds == (can_cut(items, boundaries) and items.all(item => item.value.is_finite()))
   claim if fails CutError(error) { is_at_fault(error, items, boundaries) }
   claim if fails NotFinite(error) {
@@ -77,7 +78,7 @@ fn average(pieces: [Piece<F64>]) -> F64? {
   if pieces.is_empty() { return none }
 
   mean = weighted_mean(pieces)
-  if mean.is_nan() { panic("the mean of finite values is a number") }
+  if mean.is_nan() { mean_is_nan() }
 
   // Rounding can take the mean just past the values that count, even if they're all the same.
   is_weightless = pieces.all(piece => piece.weight == 0)
@@ -98,6 +99,9 @@ fn average(pieces: [Piece<F64>]) -> F64? {
 
   mean.clamp(lowest, highest)
 }
+
+// No proof rules this out, since the exact sums in `math` have no claims.
+fn mean_is_nan() -> never { panic("the mean of finite values is a number") }
 
 // Returns the mean to within three floats, which may take it past the values or to infinity.
 fn weighted_mean(pieces: [Piece<F64>]) -> F64 {

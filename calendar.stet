@@ -4,6 +4,7 @@ part of recut
 
 // Returns the span from the first day through the last. Both are included, as they are on a bill.
 pub fn days(first: time.Date, last: time.Date) -> Span {
+  claim never panics
   claim result.start == time.epoch_day(first) and result.end == time.epoch_day(last) + 1
 
   // No day of the bill is left out, and no other day gets in.
@@ -17,6 +18,7 @@ pub fn days(first: time.Date, last: time.Date) -> Span {
 // Returns boundaries that make one period of each month from the first through the last. It's empty
 // if the last is earlier than the first.
 pub fn months(first: time.YearMonth, last: time.YearMonth) -> List<Int> {
+  claim never panics
   claim result.size == if first <= last { first.months_until(last) + 2 } else { 0 }
   claim is_rising(result)
 

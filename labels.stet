@@ -10,6 +10,7 @@ pub fn labels<Label: Owned + Copy + Key>(
   boundaries: [Int],
   weighting: Weighting = Weighting.even(),
 ) -> List<Period<Label>> fails CutError {
+  claim never panics
   claim succeeds == can_cut(items, boundaries)
   claim if fails CutError(error) { is_at_fault(error, items, boundaries) }
   claim if succeeds {

@@ -27,6 +27,7 @@ pub fn totals(
   boundaries: [Int],
   weighting: Weighting = Weighting.even(),
 ) -> Totals fails CutError | TooLarge {
+  claim never panics
   claim succeeds == (can_cut(items, boundaries) and totals_fit(items, boundaries, weighting))
   claim if fails CutError(error) { is_at_fault(error, items, boundaries) }
   claim if fails TooLarge(error) { is_too_large(error, items, boundaries, weighting) }

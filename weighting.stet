@@ -53,6 +53,7 @@ pub fn Weighting.even() -> Weighting {
 // stretches may be in any order. They mustn't overlap, since there'd be no telling whether their
 // weights were meant to add, multiply or replace each other.
 pub fn Weighting.new(stretches: [Stretch], elsewhere: Int = 1) -> Weighting fails WeightingError {
+  claim never panics
   claim succeeds == can_weigh(stretches, elsewhere)
   claim if fails WeightingError(error) { is_at_fault(error, stretches, elsewhere) }
   claim if succeeds {

@@ -1,5 +1,5 @@
 // Runs a million items through each call, in the shapes that would show work that grows too fast.
-import recut { Item, Span, Stretch, Weighting }
+import recut { Item, Period, Span, Stretch, Weighting }
 
 const count = 1_000_000
 
@@ -15,6 +15,15 @@ fn scattered(size: Size, length: Int) -> List<Item<Int>> {
   })
 }
 
+// A steady value can't show a wrong mean, which would be clamped to it. These values are whole, so
+// their sums are exact here.
+fn has_mean(period: Period<F64>, items: [Item<Int>]) -> Bool {
+  mean = period.value else return false
+  sum = period.pieces.sum(piece => piece.weight * items[piece.item].value)
+  expected = F64(sum) / F64(period.pieces.sum(piece => piece.weight))
+  (mean - expected).abs() <= 2.0 * F64.epsilon() * expected
+}
+
 fn run(shape: Str, items: [Item<Int>], boundaries: [Int], weighting: Weighting) {
   started = Clock.monotonic()
   spread = recut.totals(items, boundaries, weighting)
@@ -23,6 +32,9 @@ fn run(shape: Str, items: [Item<Int>], boundaries: [Int], weighting: Weighting) 
 
   steady = items.map(item => Item { span: item.span, value: 0.1 })
   check(recut.averages(steady, boundaries, weighting).all(period => period.value == 0.1), shape)
+
+  varied = items.map(item => Item { span: item.span, value: F64(item.value) })
+  check(recut.averages(varied, boundaries, weighting).all(period => has_mean(period, items)), shape)
 
   chosen = recut.labels(items, boundaries, weighting)
   check(chosen.all(period => period.pieces.any(piece => period.value == piece.value)), shape)

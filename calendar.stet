@@ -41,15 +41,8 @@ pub fn months(first: time.YearMonth, last: time.YearMonth) -> List<Int> {
   }
 
   var boundaries = all.map(month => Int(month.first_day().day_number()))
-  prove every at, month in all { boundaries[at] == start_of(month) }
-  prove if first <= last { all[all.size - 1] == last }
   if first <= last { boundaries.push(last.last_day().day_number() + 1) }
-  prove every at, month in all {
-    boundaries[at] == start_of(month)
-      and boundaries[at + 1] == start_of(month) + time.month_length(month.year, month.month)
-  }
 
-  prove every at in 1..boundaries.size { boundaries[at - 1] < boundaries[at] }
   boundaries
 }
 

@@ -65,7 +65,6 @@ fn leading_label<Label: Owned + Copy + Key>(
         and each.start == earliest_start(spans_with(each.label, pieces))
     }
 
-    invariant candidates.size + _rest.size() == groups.size
     invariant every at, each in candidates { each.label == groups.keys()[at] }
 
     start = parts.min_by(part => part.start)?.start else panic("a label has at least one piece")

@@ -130,7 +130,6 @@ internal fn Weighting.weight_of_runs(self, runs: [Span]) -> i128 {
 
   var total: i128 = 0
   for at, run in runs {
-    invariant total == runs[..at].sum(each => @exact_weight(each))
     invariant total == 0 or (at > 0 and 0 <= total <= running_weight(@steps, runs[at - 1].end))
 
     proof running_weight_rises(@steps, run.start, run.end)

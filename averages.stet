@@ -103,26 +103,41 @@ fn average(pieces: [Piece<F64>]) -> F64? {
 // No proof rules this out, since the exact sums in `math` have no claims.
 fn mean_is_nan() -> never { panic("the mean of finite values is a number") }
 
-// Returns the mean to within three floats, which may take it past the values or to infinity.
+// The weights add up to less than 2^177, so values below `huge` can't overflow a sum. Others are
+// multiplied by `shrink`, which loses nothing. Small values mustn't be, since `math` drops the
+// digits of a product that are below the smallest float.
+const huge = F64(1.0).ldexp(500)
+const shrink = F64(1.0).ldexp(-300)
+
+// Returns the mean to within three floats, which may take it past the values or to infinity. Exact
+// sums make the order of the pieces irrelevant.
 fn weighted_mean(pieces: [Piece<F64>]) -> F64 {
-  // Rounding a weight would spoil a mean whose values nearly cancel. So a piece whose weight has
-  // too many digits for a float is entered in parts that add up to it.
   is_weightless = pieces.all(piece => piece.weight == 0)
-  var values = List<F64>(), weights = List<F64>()
+  var total = math.ExactSum.new(), sum = math.ExactSum.new(), shrunk = math.ExactSum.new()
   for piece in pieces {
+    // Rounding a weight would spoil a mean whose values nearly cancel, so it's entered in parts.
     for part in short_parts(if is_weightless { piece.span.length() } else { piece.weight }) {
       if part == 0 { continue }
-      values.push(piece.value)
-      weights.push(F64(part))
+      total.add(F64(part))
+      if piece.value.abs() < huge {
+        sum.add_product(piece.value, F64(part))
+      } else {
+        shrunk.add_product(piece.value * shrink, F64(part))
+      }
     }
   }
 
-  // The weights are scaled to add up to less than 1, so that the sum can't overflow. The scale is a
-  // power of two, which loses nothing. Exact sums make the order of the items irrelevant.
-  total = math.exact_sum(weights)
-  (scaled_total, _) = total.frexp()
-  scale = scaled_total / total
-  math.exact_dot(values, weights.map(weight => weight * scale)) / scaled_total
+  // If the shrunken sum is still huge, the other is too small to show beside it. If not, it has
+  // about 350 binary digits at most, and they're moved to the other, 53 at a time.
+  for _ in 0..7 {
+    digits = shrunk.value()
+    if digits == 0.0 { break }
+    if digits.abs() >= huge { return digits / total.value() / shrink }
+    shrunk.add(-digits)
+    sum.add(digits / shrink)
+  }
+
+  sum.value() / total.value()
 }
 
 // Each part has at most 53 binary digits in a row, and then zeros, so a float holds it exactly.

@@ -39,10 +39,10 @@ test "a steady value comes back unchanged, even beside one that weighs nothing" 
 
 test "huge values and weights neither overflow nor drown small ones" {
   all = [Int.min_value(), Int.max_value()]
-  huge = F64.max_value()
+  most = F64.max_value()
   heavy = Weighting([], elsewhere: Int.max_value())
-  expect means([item(all[0], all[1], huge), item(all[0], all[1], 0.0)], all, heavy) == [huge / 2.0]
-  expect means([item(0, 1, huge), item(1, 3, 1.0), item(3, 4, -huge)], [0, 4]) == [0.5]
+  expect means([item(all[0], all[1], most), item(all[0], all[1], 0.0)], all, heavy) == [most / 2.0]
+  expect means([item(0, 1, most), item(1, 3, 1.0), item(3, 4, -most)], [0, 4]) == [0.5]
 }
 
 test "a value that isn't finite is refused" {
@@ -142,11 +142,12 @@ fn float_near(edit rng: Rng, exponent: Int, spread: Int) -> F64 {
 }
 
 // Values of like size all show in their mean, where one that's far larger would hide the rest. So
-// most rounds draw them close together, and some add an item that nearly cancels another.
+// most rounds draw them close together: near the smallest float, the largest, or `huge`. Some add
+// an item that nearly cancels another.
 test "an average is its true mean, for values, spans and weights of any size" (seed: u64) {
   var rng = random.new(seed)
   for _ in 0..30 {
-    exponent = [0, 2046, rng.below(2047)][rng.below(3)]
+    exponent = [0, 2046, 1023 + 500, rng.below(2047)][rng.below(4)]
     spread = [0, 3, 60, 2046][rng.below(4)]
     reach = of_any_size(edit rng, 61) + 1
     var items = List<Item<F64>>()
@@ -168,4 +169,31 @@ test "values that nearly cancel leave their true mean, though no float holds the
   long = 1 << 60
   items = [item(0, long + 1, 3e20), item(0, long, -3e20)]
   expect means(items, [0, long + 1]) == [3e20 / 2.0.powi(61)]
+}
+
+test "tiny values all count, even beside huge ones that cancel" {
+  tiny = List.filled_by(1000, at => item(at, at + 1, if at % 2 == 0 { 1e-322 } else { 3e-322 }))
+  expect_true_means(tiny, [0, 1000], Weighting.even())
+  opposite = [item(0, 2, F64.max_value()), item(0, 2, -F64.max_value())]
+  expect_true_means(tiny + opposite, [0, 1000], Weighting.even())
+}
+
+test "tiny values with long spans keep their last digits" {
+  items = [
+    item(0, 2715846600760268, -7.83591067167159e-309),
+    item(0, 2715846600760283, 7.83591067167159e-309),
+    item(0, 5790813413189079, -1.941744520378401e-308),
+    item(0, 9606465662171644, -1.363283560582442e-308),
+  ]
+
+  expect_true_means(items, [0, Int.max_value()], Weighting.even())
+}
+
+// The huge values add up to more digits than a float has, and a smaller one cancels all but the
+// last.
+test "no digit is lost between the sums of huge values and of the rest" {
+  step = huge * F64.epsilon()
+  items = [item(0, 1 << 60, huge), item(0, 1, huge + step), item(0, (1 << 61) + 2, -huge / 2.0)]
+
+  expect means(items, [0, 1 << 62]) == [step / F64(3 << 60)]
 }

@@ -197,3 +197,15 @@ test "no digit is lost between the sums of huge values and of the rest" {
 
   expect means(items, [0, 1 << 62]) == [step / F64(3 << 60)]
 }
+
+test "huge values are canceled exactly by their halves over twice the length" (seed: u64) {
+  var rng = random.new(seed)
+  var items = [item(0, 1, 1.0)].list()
+  for _ in 0..4 {
+    (length, value) = (of_any_size(edit rng, 61) + 1, float_near(edit rng, 1023 + 500, 0))
+    items += [item(0, length, value), item(0, 2 * length, -value / 2.0)]
+  }
+
+  weighting = Weighting([], elsewhere: of_any_size(edit rng, 63))
+  expect_true_means(items, [0, Int.max_value()], weighting)
+}

@@ -17,11 +17,14 @@ SPEC.md is a short brief. These are the places where it's silent, and what the p
 ## Rules that must always hold
 1. Not a cent is lost or made up: the periods' totals and what falls outside them add up to the
    items' totals.
-2. My days add up to my months: cutting finely and adding gives the same totals as cutting coarsely.
+2. My days add up to my months: cutting finely and adding gives the same totals as cutting coarsely,
+   for each item as well as for each period.
 3. A period that nothing covers is unknown, and never 0. A period that anything covers has a value.
 4. Each period gets its fair share of a bill, to within one unit, and a bill never becomes a refund.
 5. A period lists exactly the pieces that fall in it, and its coverage counts no stretch twice.
-6. An average is weighted by length, and never lies outside the values that went into it.
+6. An average is weighted by length, and never lies outside the values that went into it. It's
+   within three floats of the nearest one to the true mean, whatever the size of its values and
+   weights.
 7. A period's label is the one that covers most of it.
 
 ## Other rules

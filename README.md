@@ -67,28 +67,58 @@ million items in a million periods take about two seconds a call, with a million
 
 ## What's proved
 
+Totals:
 - The periods' totals, `before` and `after` add up to exactly the items' totals.
 - Fine periods add up to the total of any coarse period with the same ends, for the same items and
-  weighting.
+  weighting. Each item's fine pieces add up to its coarse piece too.
 - A piece's share is less than one unit from its exact proportion, and lies between 0 and its item's
   value. A period's total is the sum of its pieces.
-- A period has one piece for each item that overlaps it and no others, and is unknown exactly when
-  there are none. Its coverage counts each covered position once.
-- A period's label is that of an item in it, and no other label covers more weight there.
-- A weighting gives each position its stretch's weight, or else `elsewhere`.
-- `totals`, `averages` and `labels` fail only for the reasons above, and no integer sum or index goes
-  out of range.
+- A refund over the same span gets exactly the opposite of its bill's share.
 
-The proofs about `labels` are checked for labels that are Ints or Texts. The one about a weighting's
-weights also trusts what the standard library says of its own functions.
+Averages and labels:
+- An average lies between the lowest and the highest value that counts in its period, so it's
+  finite, and a steady value comes back unchanged. It's the mean that was worked out from the
+  period's pieces, or the nearest of those values if that mean is outside them. Working it out is
+  only tested.
+- A period's label is that of an item in it, and no other label covers more weight there. A tie is
+  broken as NOTES.md says.
+
+All three calls:
+- A period has one piece for each item that overlaps it and no others, and is unknown exactly when
+  there are none. So a coarse period is unknown exactly when all of its fine ones are.
+- Coverage counts each covered position once, and is complete exactly when the period has no gap.
+- A call fails exactly for the reasons above, and the input that its error names is at fault.
+- No integer sum or index goes out of range, and nothing panics but the check for NaN below.
+
+Weightings and dates:
+- A weighting gives each position its stretch's weight, or else `elsewhere`. It's refused exactly
+  when a stretch is empty, a weight is negative or two stretches overlap, and its error names the
+  input at fault.
+- `days` holds the dates from its first through its last, and no others.
+- The boundaries from `months` rise, and make one period of each month, from its first day through
+  its last.
+
+The proofs stop in these places:
+- Those about `labels` are checked for labels that are Ints or Texts. The one about unknown coarse
+  periods is for Text labels, and the one about complete coverage is checked for Int values.
+- They take the standard library's claims as given, including how it numbers days. Those about
+  making a weighting also trust a claim of its sort that nothing proves.
+- They don't cover running out of memory.
+
+## What's checked at run time
+
+That a mean isn't NaN is checked on every call, which panics if it is. The proof that an average
+lies among its values relies on that check.
 
 ## What's only tested
 
-- An average's value, and that it lies among the values that went into it.
-- How a tie between labels is broken.
-- Which weightings are refused, and which input a failure names.
-- `days`, `months` and `is_complete`.
+- That an average is the weighted mean, to within three floats of the nearest one. Generated tests
+  compare it with exact arithmetic, for values, spans and weights of every size, and for values that
+  nearly cancel. They look at the mean before it's kept among the values too.
+- That an average doesn't depend on the order of the items.
+- The wording of the errors, and that each position weighs 1 if you leave out the weighting or
+  `elsewhere`.
 
-Generated tests compare the pieces, coverage and all three kinds of value with models that go a
-position at a time. Two assumptions are checked at run time: that a share fits in an i128, and that a
-label being compared has a piece.
+Generated tests also compare the pieces, coverage and all three kinds of value with models that go a
+position at a time. `days` and `months` are tried on every month of the years 0 to 9999, and
+[test/large.stet](test/large.stet) runs a million items through each call.

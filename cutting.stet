@@ -120,8 +120,10 @@ internal fn Slot.pieces<Value: Owned + Copy>(
   }
 
   @items.map(index => {
-    span = items[index].span.intersection(@span)
-    Piece { item: index, span, weight: weighting.weight_of(span), value: items[index].value }
+    // With a plain index, each importer's release would have to prove this again for its own type.
+    item = items.get(index) else panic("a slot lists only items that exist")
+    span = item.span.intersection(@span)
+    Piece { item: index, span, weight: weighting.weight_of(span), value: item.value }
   })
 }
 

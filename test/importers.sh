@@ -14,7 +14,7 @@ rm -f src/*.tests
 stet add "$package" local/recut >/dev/null
 
 failed=0
-for program in "$package"/demo/main.stet "$package"/test/importers/*.stet; do
+for program in "$package"/demo/main.stet "$package"/importers/*.stet; do
   echo "${program#"$package"/}:"
   sed 's|^import recut|import local/recut|' "$program" >src/main.stet
   stet release && out/main || failed=1

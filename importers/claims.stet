@@ -1,7 +1,12 @@
-// Has claims that rest on the package's, so its release has to prove those again.
-import recut { Item, Span, Weighting }
+// Has claims that rest on the package's, so its release has to prove those again. It relies on each
+// public function, and on the laws about fine and coarse periods.
+import recut { Item, Period, Span, Stretch, Weighting }
+import time
+
+type Tariff = day | night | fixed(Int)
 
 fn costs(bills: [Item<Int>], cuts: [Int], weighting: Weighting) -> recut.Totals {
+  claim never panics
   claim if succeeds {
     result.before + result.periods.sum(period => period.value else 0) + result.after
       == bills.sum(bill => bill.value)
@@ -10,6 +15,81 @@ fn costs(bills: [Item<Int>], cuts: [Int], weighting: Weighting) -> recut.Totals 
   recut.totals(bills, cuts, weighting)
 }
 
+fn temperatures(readings: [Item<F64>], cuts: [Int]) -> List<Period<F64>> {
+  claim if succeeds {
+    every period in result {
+      if period.value is some(mean) { recut.lies_among(mean, period.pieces) }
+    }
+  }
+
+  recut.averages(readings, cuts)
+}
+
+fn tariffs(plans: [Item<Tariff>], cuts: [Int], weighting: Weighting) -> List<Period<Tariff>> {
+  claim never panics
+  claim if succeeds {
+    every period in result {
+      if period.value is some(tariff) {
+        recut.covers_most(tariff, period.pieces, period.span, weighting)
+          and recut.wins_ties(tariff, period.pieces, period.span, weighting)
+      }
+    }
+  }
+
+  recut.labels(plans, cuts, weighting)
+}
+
+fn heating(cold: Span) -> Weighting {
+  claim never panics
+  claim succeeds == (cold.start < cold.end)
+
+  Weighting([Stretch { span: cold, weight: 3 }])
+}
+
+fn month_of(date: time.Date) -> List<Int> {
+  claim result.size == 2 and result[0] < result[1]
+
+  recut.months(date.year_month(), date.year_month())
+}
+
+fn day(date: time.Date) -> Span {
+  claim result.end == result.start + 1
+
+  recut.days(date, date)
+}
+
+fn in_halves(
+  bills: [Item<Int>],
+  weighting: Weighting,
+  coarse: [Int],
+  fine: [Int],
+) -> (recut.Totals, recut.Totals) {
+  require bills.size > 0, coarse.size == 2, fine.size == 3
+  require coarse[0] == fine[0], coarse[1] == fine[2]
+  claim if succeeds {
+    (large, small) = result
+    (large.periods[0].value else 0) == small.periods[0..2].sum(period => period.value else 0)
+      and recut.amount_from(0, large.periods[0].pieces)
+        == small.periods[0..2].sum(period => recut.amount_from(0, period.pieces))
+      and (large.periods[0].value is none)
+        == every period in small.periods[0..2] { period.value is none }
+  }
+
+  proof {
+    recut.fine_adds_up_to_coarse(bills, weighting, coarse, fine, 0, 0, 2)
+    recut.fine_pieces_add_up_to_coarse(bills, weighting, coarse, fine, 0, 0, 2, 0)
+    recut.coarse_is_unknown_when_fine_are(bills, [], [], weighting, coarse, fine, 0, 0, 2)
+  }
+
+  (recut.totals(bills, coarse, weighting), recut.totals(bills, fine, weighting))
+}
+
 fn main() {
-  _ = costs([Item { span: Span(0, 30), value: 100 }], [0, 15, 30], Weighting.even())
+  date = time.Date { year: 2027, month: 1, day: 15 }
+  (span, cuts) = (day(date), month_of(date))
+  weighting = heating(span)
+  _ = costs([Item { span, value: 100 }], cuts, weighting)
+  _ = in_halves([Item { span, value: 100 }], weighting, [0, 30], [0, 15, 30])
+  _ = temperatures([Item { span, value: 2.5 }], cuts)
+  _ = tariffs([Item { span, value: Tariff.day }], cuts, weighting)
 }

@@ -3,7 +3,7 @@
 part proofs/cutting
 
 import ./spans { Span, are_apart, covers, merged, overlaps }
-import ./weighting { Weighting, weight_is_by_position }
+import ./weighting { Weighting }
 
 // A value that was recorded over a span.
 pub data Item<Value: Owned> { span: Span, value: Value }

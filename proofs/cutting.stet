@@ -3,9 +3,8 @@
 part of cutting
 
 proof fn runs_count_once(runs: [Span], start: Int, end: Int, weighting: Weighting) {
-  require are_apart(runs), start <= end
+  require are_apart(runs), Int.min_value() <= start <= end <= Int.max_value()
   require every run in runs { start <= run.start and run.end <= end }
-  decreases end - start
 
   claim runs.sum(run => run.end - run.start)
     == range_list(start, end).count(position => covers(runs, position))
@@ -13,21 +12,37 @@ proof fn runs_count_once(runs: [Span], start: Int, end: Int, weighting: Weightin
     == range_list(start, end)
       .sum(position => if covers(runs, position) { weighting.weight_at(position) } else { 0 })
 
-  if runs.size > 0 {
-    last = runs[runs.size - 1]
+  if runs.last() is some(last) {
     earlier = runs[..runs.size - 1]
-    runs_count_once(earlier, start, last.start, weighting)
-    weight_is_by_position(weighting, last.start, last.end)
-    prove every position in start..last.start {
-      covers(runs, position) == covers(earlier, position)
-    }
+    runs_count_once(earlier, start, end, weighting)
+    run_adds_itself(runs, earlier, last, start, end, weighting)
+  }
+}
 
-    prove every position in last.start..last.end { covers(runs, position) }
-    prove every position in last.end..end { not covers(runs, position) }
-    prove range_list(start, end)
-      == range_list(start, last.start)
-        + range_list(last.start, last.end)
-        + range_list(last.end, end)
+// Up to any end, a run that the earlier ones don't overlap adds its own length and weight.
+proof fn run_adds_itself(
+  runs: [Span],
+  earlier: [Span],
+  run: Span,
+  start: Int,
+  end: Int,
+  weighting: Weighting,
+) {
+  require Int.min_value() <= start <= end <= Int.max_value(), start <= run.start < run.end
+  require runs == earlier + [run], every each in earlier { each.end <= run.start }
+  decreases end - start
+
+  spec added = Span(run.start, min(run.end, end))
+  claim range_list(start, end).count(position => covers(runs, position))
+    == range_list(start, end).count(position => covers(earlier, position))
+      + max(added.end - added.start, 0)
+  claim weight_covered(runs, Span(start, end), weighting)
+    == weight_covered(earlier, Span(start, end), weighting) + weighting.exact_weight(added)
+
+  if start < end {
+    run_adds_itself(runs, earlier, run, start, end - 1, weighting)
+    prove covers(runs, end - 1) == (covers(earlier, end - 1) or run.has(end - 1))
+    prove not (covers(earlier, end - 1) and run.has(end - 1))
   }
 }
 

@@ -1,10 +1,11 @@
-// Lemmas about weights.
+// Lemmas about weights. Those that make a Span require its ends to fit in an Int, which an
+// importer's release doesn't infer.
 
 part of weighting
 
 // A span weighs what its positions do.
 pub proof fn weight_is_by_position(weighting: Weighting, start: Int, end: Int) {
-  require start <= end
+  require Int.min_value() <= start <= end <= Int.max_value()
   decreases end - start
 
   claim weighting.exact_weight(Span(start, end))
@@ -15,7 +16,7 @@ pub proof fn weight_is_by_position(weighting: Weighting, start: Int, end: Int) {
 
 // No span weighs less than 0, and cutting one in two doesn't change its weight.
 pub proof fn weights_add_up(weighting: Weighting, start: Int, middle: Int, end: Int) {
-  require start <= middle <= end
+  require Int.min_value() <= start <= middle <= end <= Int.max_value()
 
   claim weighting.exact_weight(Span(start, middle)) >= 0
   claim weighting.exact_weight(Span(middle, end)) >= 0

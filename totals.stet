@@ -125,9 +125,14 @@ fn portion(value: Int, part: i128, whole: i128) -> Int {
   require 0 <= part <= whole, whole > 0
   claim result == rounded(value, part, whole)
 
-  nearest =
-    i128(value).mul_div(part, whole, :half_up) else panic("a portion is no more than the value")
+  // An importer's release can tell that this doesn't panic only if the value has no sign.
+  magnitude = i128(value).abs().mul_div(part, whole, :half_up)
+    else panic("a portion is no more than the value")
+  nearest = if value < 0 { -magnitude } else { magnitude }
   proof only_one_is_nearest(value, part, whole, nearest)
+
+  // Without this the proof takes a long search, which each importer would have to repeat.
+  proof rounding_is_close(value, part, whole)
   Int(nearest)
 }
 

@@ -15,6 +15,7 @@ pub proof fn fine_adds_up_to_coarse(
 ) {
   require 0 <= at < coarse.size - 1, 0 <= from <= to < fine.size
   require coarse[at] == fine[from], coarse[at + 1] == fine[to]
+  require can_be_passed(items, coarse), can_be_passed(items, fine)
 
   claim if totals(items, coarse, weighting) returns large
       and totals(items, fine, weighting) returns small {
@@ -39,6 +40,7 @@ pub proof fn fine_pieces_add_up_to_coarse(
 ) {
   require 0 <= at < coarse.size - 1, 0 <= from <= to < fine.size, 0 <= index < items.size
   require coarse[at] == fine[from], coarse[at + 1] == fine[to]
+  require can_be_passed(items, coarse), can_be_passed(items, fine)
 
   claim if totals(items, coarse, weighting) returns large
       and totals(items, fine, weighting) returns small {
@@ -69,6 +71,8 @@ pub proof fn coarse_is_unknown_when_fine_are(
 ) {
   require 0 <= at < coarse.size - 1, 0 <= from <= to < fine.size
   require coarse[at] == fine[from], coarse[at + 1] == fine[to]
+  require can_be_passed(amounts, coarse), can_be_passed(amounts, fine)
+  require can_be_passed(readings, fine), can_be_passed(names, fine)
 
   claim if totals(amounts, coarse, weighting) returns large
       and totals(amounts, fine, weighting) returns small {
@@ -162,4 +166,12 @@ pub proof fn complete_means_no_gap<Value: Owned>(
 // What the item at this index has among the pieces, which is 0 if none of them is from it.
 pub spec fn amount_from(index: Int, pieces: [Piece<Int>]) -> Int {
   pieces.sum(piece => if piece.item == index { piece.value } else { 0 })
+}
+
+// True of any lists that a program can hold. A lemma's have no limits, and an importer's release
+// doesn't infer these as our own does.
+pub spec fn can_be_passed<Value: Owned>(items: [Item<Value>], boundaries: [Int]) -> Bool {
+  items.size <= Size.max_items()
+    and boundaries.size <= Size.max_items()
+    and every boundary in boundaries { fits(boundary) }
 }

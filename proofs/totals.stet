@@ -90,6 +90,7 @@ proof fn neighbors_add_up_for_item(
   index: Int,
 ) {
   require 0 <= from <= to <= periods.size, 0 <= index < items.size
+  require can_be_passed(items, boundaries)
   require can_cut(items, boundaries), is_cut_of(periods, items, boundaries, weighting)
   require every period in periods { has_right_total(period, items, weighting) }
 

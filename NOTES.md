@@ -7,7 +7,14 @@ SPEC.md is a short brief. These are the places where it's silent, and what the p
   as cents or watt-hours, because floats can't add up the same way when cut finely and coarsely.
 - **May items overlap?** Yes. Their totals add up, and each counts in an average. Coverage counts a
   shared stretch once, and so does a label that two items give it. A bill that's entered twice is
-  therefore counted twice.
+  therefore counted twice, and its period's coverage looks the same as if it weren't. The
+  alternative is to refuse overlaps, or to report them in the coverage.
+- **May rounding add up over many items?** Yes. A thousand items of 1 over the same week all fall on
+  its middle day, and the other days get 0. Rounding the items' running sum would keep each period
+  within a unit, but then an item's share would depend on the other items.
+- **Must a weighting reach as far as the items do?** No. What it leaves out weighs `elsewhere`. So
+  if January's days weigh 100 and December is left at 1, January gets 99% of a bill that has 17 days
+  in December and 14 in January. The alternative is to have no default for `elsewhere`.
 - **What does a weight of 0 mean?** That the stretch counts for nothing beside any other. Where all
   that's being compared weighs 0, plain length decides, so a bill for a closed weekend isn't lost.
 - **Does the weighting apply to averages and labels too?** Yes, to all three kinds of value.
@@ -26,6 +33,8 @@ SPEC.md is a short brief. These are the places where it's silent, and what the p
    within three floats of the nearest one to the true mean, whatever the size of its values and
    weights.
 7. A period's label is the one that covers most of it.
+8. A program that imports the package can be released, whatever its type of label, and its own
+   claims can rest on the package's. The exception is one that says `must not panic`.
 
 ## Other rules
 - An item's running amount is rounded to the nearest unit at each boundary, with halves going away

@@ -40,7 +40,8 @@ from day 60: unknown
 ## Calls
 
 A position is any Int: a day, a second or a meter. Boundaries must rise, and each two neighbors make
-a period. Items may come in any order, overlap, and leave gaps.
+a period. Items may come in any order, overlap, and leave gaps. Totals and averages count every
+item, so one that's entered twice counts twice.
 
 | Call | What it gives |
 |-|-|
@@ -62,6 +63,9 @@ A call fails, saying which input is at fault, for an empty or backward span, bou
 missing or don't rise, a negative weight, stretches that overlap, an average that isn't finite, or a
 total that doesn't fit in an Int. [NOTES.md](NOTES.md) has the rules for rounding, ties and weights of 0.
 
+Each item is rounded by itself, and like items round alike. So count in units that are small beside
+your values: a thousand items of 1 over the same week all fall on its middle day.
+
 Time and memory grow with the number of items, periods and pieces, and time by a logarithm more. A
 million items in a million periods take about two seconds a call, with a million stretches.
 
@@ -72,7 +76,7 @@ Totals:
 - Fine periods add up to the total of any coarse period with the same ends, for the same items and
   weighting. Each item's fine pieces add up to its coarse piece too.
 - A piece's share is less than one unit from its exact proportion, and lies between 0 and its item's
-  value. A period's total is the sum of its pieces.
+  value. A period's total is the sum of its pieces, so it may be off by up to a unit for each.
 - A refund over the same span gets exactly the opposite of its bill's share.
 
 Averages and labels:
@@ -99,11 +103,16 @@ Weightings and dates:
   its last.
 
 The proofs stop in these places:
-- Those about `labels` are checked for labels that are Ints or Texts. The one about unknown coarse
-  periods is for Text labels, and the one about complete coverage is checked for Int values.
+- Those about `labels` are checked for the types in [importers/labels.stet](importers/labels.stet),
+  which include Int and Text. The one about unknown coarse periods is for Text labels, and the one
+  about complete coverage is checked for Int values.
 - They take the standard library's claims as given, including how it numbers days. Those about
   making a weighting also trust a claim of its sort that nothing proves.
 - They don't cover running out of memory.
+
+Your own claims can rest on these, as those in [importers/claims.stet](importers/claims.stet) do. A
+module that says `must not panic` can't be released if it calls `totals`, `averages` or `labels`, so
+write `must only panic explicitly` there.
 
 ## What's checked at run time
 
@@ -122,3 +131,5 @@ lies among its values relies on that check.
 Generated tests also compare the pieces, coverage and all three kinds of value with models that go a
 position at a time. `days` and `months` are tried on every month of the years 0 to 9999, and
 [test/large.stet](test/large.stet) runs a million items through each call.
+[test/importers.sh](test/importers.sh) adds the package to a new project, and releases the demo and
+the programs in importers/ there.

@@ -1,25 +1,7 @@
 # Notes
 
 ## Open questions
-SPEC.md is a short brief. These are the places where it's silent, and what the package does there.
-
-- **Are there totals that aren't whole numbers?** No. A total is counted in its smallest unit, such
-  as cents or watt-hours, because floats can't add up the same way when cut finely and coarsely.
-- **May items overlap?** Yes. Their totals add up, and each counts in an average. Coverage counts a
-  shared stretch once, and so does a label that two items give it. A bill that's entered twice is
-  therefore counted twice, and its period's coverage looks the same as if it weren't. The
-  alternative is to refuse overlaps, or to report them in the coverage.
-- **May rounding add up over many items?** Yes. A thousand items of 1 over the same week all fall on
-  its middle day, and the other days get 0. Rounding the items' running sum would keep each period
-  within a unit, but then an item's share would depend on the other items.
-- **Must a weighting reach as far as the items do?** No. What it leaves out weighs `elsewhere`. So
-  if January's days weigh 100 and December is left at 1, January gets 99% of a bill that has 17 days
-  in December and 14 in January. The alternative is to have no default for `elsewhere`.
-- **What does a weight of 0 mean?** That the stretch counts for nothing beside any other. Where all
-  that's being compared weighs 0, plain length decides, so a bill for a closed weekend isn't lost.
-- **Does the weighting apply to averages and labels too?** Yes, to all three kinds of value.
-- **Is the total of a partly covered period scaled up?** No. It holds what was recorded, and its
-  coverage says how much of the period that is.
+None. The owner's answers to the earlier ones are under "Decided by the owner" below.
 
 ## Rules that must always hold
 1. Not a cent is lost or made up: the periods' totals and what falls outside them add up to the
@@ -35,13 +17,40 @@ SPEC.md is a short brief. These are the places where it's silent, and what the p
 7. A period's label is the one that covers most of it.
 8. A program that imports the package can be released, whatever its type of label, and its own
    claims can rest on the package's. The exception is one that says `must not panic`.
+9. No answer rests on a weight that I didn't give: if a call succeeds with a weighting that has no
+   `elsewhere`, it gives the very same result with any `elsewhere`.
+10. A period's overlapped length is exactly the number of its positions that lie in two or more
+    items.
 
 ## Other rules
+
+### Decided by the owner
+- A weighting without `elsewhere` has weights for its stretches alone, and `weight_of` counts just
+  those. A weight of 0 is a weight.
+- Every call needs a weight for each position of each period, covered or not. `totals` also needs
+  one for each position of any item that has a boundary strictly inside it. If one is missing, the
+  call fails and names the lowest such position.
+- Bad boundaries and empty items are reported ahead of a missing weight, and a total that's too
+  large after it.
+- Items may overlap. Their totals add up, each counts in an average, and a label that two items give
+  a stretch covers it once. The overlapped length shows it, and changes no value or completeness.
+- Totals are whole numbers, counted in their smallest unit, because floats can't add up the same way
+  when cut finely and coarsely.
+- Each item is rounded by itself, so that its share never depends on other items. A period's total
+  may be off its exact proportion by up to one unit for each of its pieces.
+- A stretch of weight 0 counts for nothing beside any other. Where all that's being compared weighs
+  0, plain length decides, so a bill for a closed weekend isn't lost.
+- The weighting applies to all three kinds of value.
+- A partly covered total isn't scaled up.
+- The limit on `must not panic` in rule 8 is accepted.
+- A steady -0.0 averages to 0.0.
+
+### Chosen here
+- An average's value that isn't finite is reported ahead of every other fault, including a missing
+  weight.
 - An item's running amount is rounded to the nearest unit at each boundary, with halves going away
   from 0, and a piece gets the difference. So 100 over three days is 33, 34 and 33, and a refund
   cancels its bill in every period.
-- Each item is rounded by itself, so a period's total may be off its exact proportion by up to one
-  unit for each of its pieces.
 - A covered period whose share is nothing has a total of 0, and isn't unknown.
 - A tie between labels goes to the one that covers more plain length, then to the one that starts
   first in the period, and then to the one whose item comes first. A gap never wins.

@@ -15,7 +15,7 @@ fn main() {
   bills = [Item { span: Span(-15, 15), value: 9000 }, Item { span: Span(15, 45), value: 6000 }]
 
   // Days 30 to 34 count four times as much as the rest. The weighting is optional.
-  weighting = Weighting([Stretch { span: Span(30, 35), weight: 4 }])
+  weighting = Weighting([Stretch { span: Span(30, 35), weight: 4 }], elsewhere: 1)
 
   spread = recut.totals(bills, [0, 30, 60, 90], weighting)
   Console.print("before: {spread.before}, after: {spread.after}")

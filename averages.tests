@@ -21,20 +21,20 @@ test "items that overlap both count" {
 
 test "a heavier stretch counts more" {
   items = [item(0, 5, 10.0), item(5, 10, 20.0)]
-  expect means(items, [0, 10], Weighting([stretch(0, 5, 3)])) == [12.5]
-  expect means(items, [0, 10], Weighting([stretch(0, 5, 0)])) == [20.0]
+  expect means(items, [0, 10], Weighting([stretch(0, 5, 3)], elsewhere: 1)) == [12.5]
+  expect means(items, [0, 10], Weighting([stretch(0, 5, 0)], elsewhere: 1)) == [20.0]
 }
 
 test "pieces that all weigh nothing count by length" {
   items = [item(0, 3, 10.0), item(3, 10, 20.0)]
-  expect means(items, [0, 20], Weighting([stretch(0, 10, 0)])) == [17.0]
+  expect means(items, [0, 20], Weighting([stretch(0, 10, 0)], elsewhere: 1)) == [17.0]
 }
 
 test "a steady value comes back unchanged, even beside one that weighs nothing" {
   value = each(0.1, -19.99, 5e-324, F64.max_value(), -F64.max_value())
   length = each(1..30)
   items = [item(0, length, value), item(length, 31, value), item(31, 32, each(-1e9, 1e9))]
-  expect means(items, [0, 32], Weighting([stretch(31, 32, 0)])) == [value]
+  expect means(items, [0, 32], Weighting([stretch(31, 32, 0)], elsewhere: 1)) == [value]
 }
 
 test "huge values and weights neither overflow nor drown small ones" {

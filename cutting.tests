@@ -5,7 +5,7 @@ fn cut(items: [Item<Int>], boundaries: [Int], weighting: Weighting) -> List<Peri
 }
 
 test "an item is cut at each boundary that it crosses" {
-  periods = cut([item(5, 25, 7)], [0, 10, 20, 30], Weighting([stretch(8, 12, 2)]))
+  periods = cut([item(5, 25, 7)], [0, 10, 20, 30], Weighting([stretch(8, 12, 2)], elsewhere: 1))
   expect periods.map(period => period.span) == [Span(0, 10), Span(10, 20), Span(20, 30)]
   expect periods[0].pieces == [Piece { item: 0, span: Span(5, 10), weight: 7, value: 7 }]
   expect periods[1].pieces == [Piece { item: 0, span: Span(10, 20), weight: 12, value: 7 }]
@@ -19,7 +19,8 @@ test "an item that only touches a period has no piece in it" {
 }
 
 test "a stretch that two items share is covered once" {
-  periods = cut([item(2, 6, 1), item(0, 4, 2)], [0, 10], Weighting([stretch(5, 7, 3)]))
+  periods =
+    cut([item(2, 6, 1), item(0, 4, 2)], [0, 10], Weighting([stretch(5, 7, 3)], elsewhere: 1))
   expect periods[0].coverage
     == Coverage { covered_length: 6, length: 10, covered_weight: 8, weight: 14 }
 }

@@ -27,7 +27,7 @@ test "recording a label twice doesn't make it cover more" {
 
 test "weight counts before length" {
   items = [item(0, 4, Tariff.day), item(4, 10, Tariff.night)]
-  expect chosen(items, [0, 10], Weighting([stretch(0, 4, 2)])) == [:day]
+  expect chosen(items, [0, 10], Weighting([stretch(0, 4, 2)], elsewhere: 1)) == [:day]
   expect chosen(items, [0, 10], Weighting([], elsewhere: 0)) == [:night]
 }
 

@@ -26,7 +26,7 @@ test "one boundary splits everything into before and after" {
 }
 
 test "a heavier stretch takes more, and one that weighs 0 takes nothing" {
-  weighting = Weighting([stretch(0, 10, 3), stretch(20, 30, 0)])
+  weighting = Weighting([stretch(0, 10, 3), stretch(20, 30, 0)], elsewhere: 1)
   expect values(totals([item(0, 30, 100)], [0, 10, 20, 30], weighting)) == [75, 25, 0]
 }
 

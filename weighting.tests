@@ -4,7 +4,7 @@ expect Weighting.even().weight_of(Span(-3, 10)) == 13
 expect Weighting.even().weight_of(Span(10, 3)) == 0
 
 test "stretches may touch and come in any order" {
-  weighting = Weighting([stretch(10, 12, 0), stretch(5, 10, 3)])
+  weighting = Weighting([stretch(10, 12, 0), stretch(5, 10, 3)], elsewhere: 1)
   expect weighting.weight_of(Span(0, 15)) == 5 + 15 + 0 + 3
   expect weighting.weight_of(Span(9, 11)) == 3
 }

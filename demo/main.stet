@@ -26,7 +26,7 @@ fn main() {
 
   // A day of the cold snap used three times as much gas as any other.
   cold_snap = recut.days(date("2027-02-01"), date("2027-02-07"))
-  heating = Weighting([Stretch { span: cold_snap, weight: 3 }])
+  heating = Weighting([Stretch { span: cold_snap, weight: 3 }], elsewhere: 1)
 
   cost_items = bills.map(each => Item { span: each.span(), value: each.cost.units })
   temperature_items = bills.map(each => Item { span: each.span(), value: each.temperature })

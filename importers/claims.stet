@@ -43,7 +43,7 @@ fn heating(cold: Span) -> Weighting {
   claim never panics
   claim succeeds == (cold.start < cold.end)
 
-  Weighting([Stretch { span: cold, weight: 3 }])
+  Weighting([Stretch { span: cold, weight: 3 }], elsewhere: 1)
 }
 
 fn month_of(date: time.Date) -> List<Int> {

@@ -42,9 +42,10 @@ fn run(shape: Str, items: [Item<Int>], boundaries: [Int], weighting: Weighting) 
 }
 
 fn main() {
-  weighting = Weighting(List.filled_by(count, at => {
-    Stretch { span: Span(at * 10, at * 10 + 4), weight: at % 5 }
-  }))
+  stretches =
+    List.filled_by(count, at => { Stretch { span: Span(at * 10, at * 10 + 4), weight: at % 5 } })
+
+  weighting = Weighting(stretches, elsewhere: 1)
 
   fine = List.filled_by(count, at => at * 10 + 5)
   run("many items in many periods", scattered(count, 10), fine, weighting)

@@ -15,10 +15,17 @@ pub fn averages(
   items: [Item<F64>],
   boundaries: [Int],
   weighting: Weighting = Weighting.even(),
-) -> List<Period<F64>> fails CutError | NotFinite {
+) -> List<Period<F64>> fails CutError | MissingWeight | NotFinite {
   claim never panics except [mean_is_nan]
-  claim succeeds == (can_cut(items, boundaries) and items.all(item => item.value.is_finite()))
+  claim succeeds
+    == (can_cut(items, boundaries)
+      and weighs_periods(weighting, boundaries)
+      and items.all(item => item.value.is_finite()))
   claim if fails CutError(error) { is_at_fault(error, items, boundaries) }
+  claim if fails MissingWeight(error) {
+    can_cut(items, boundaries) and is_first_missing(error.position, boundaries, weighting)
+  }
+
   claim if fails NotFinite(error) {
     0 <= error.item < items.size and not items[error.item].value.is_finite()
   }
@@ -45,7 +52,9 @@ pub fn averages(
     fail NotFinite { item: index }
   }
 
-  slots(items, boundaries).map(slot => period_with_average(slot, items, weighting))
+  found = slots(items, boundaries)
+  check_weights(weighting, span_of_periods(boundaries))
+  found.map(slot => period_with_average(slot, items, weighting))
 }
 
 fn period_with_average(slot: Slot, items: [Item<F64>], weighting: Weighting) -> Period<F64> {

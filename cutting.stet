@@ -41,6 +41,13 @@ CutError is Shown {
   }
 }
 
+// The lowest position that a call needs a weight for, and that the weighting leaves out.
+pub data MissingWeight { position: Int }
+
+MissingWeight is Shown {
+  fn text(self) -> Text { "position {@position} has no weight" }
+}
+
 // A period that has no value yet, with the indexes of the items that overlap it.
 internal data Slot { span: Span, items: List<Int> }
 
@@ -103,6 +110,17 @@ fn add_to_slots(edit found: List<Slot>, boundaries: [Int], index: Int, span: Spa
     if boundaries[at] >= span.end { break }
     found[at].items.push(index)
   }
+}
+
+// Returns the span that the periods make together. It's empty if there's just one boundary.
+internal fn span_of_periods(boundaries: [Int]) -> Span {
+  proved require boundaries.size > 0
+
+  Span(boundaries[0], boundaries[boundaries.size - 1])
+}
+
+internal fn check_weights(weighting: Weighting, needed: Span) fails MissingWeight {
+  if weighting.first_missing(needed) is some(position) { fail MissingWeight { position } }
 }
 
 // Returns the part of each item that's in the slot, with the item's whole value.
@@ -195,6 +213,24 @@ pub spec fn is_at_fault<Value: Owned>(
     :boundary_out_of_order(i) => 0 < i < boundaries.size and boundaries[i] <= boundaries[i - 1]
     :empty_item(i) => 0 <= i < items.size and items[i].span.end <= items[i].span.start
   }
+}
+
+// Whether the position is in one of the periods that rising boundaries make.
+pub spec fn is_in_periods(position: Int, boundaries: [Int]) -> Bool {
+  boundaries.size > 0 and boundaries[0] <= position < boundaries[boundaries.size - 1]
+}
+
+pub spec fn weighs_periods(weighting: Weighting, boundaries: [Int]) -> Bool {
+  every position: Int {
+    if is_in_periods(position, boundaries) { weighting.has_weight(position) }
+  }
+}
+
+// Whether this is the lowest position of any period that has no weight.
+pub spec fn is_first_missing(position: Int, boundaries: [Int], weighting: Weighting) -> Bool {
+  is_in_periods(position, boundaries)
+    and not weighting.has_weight(position)
+    and every earlier in boundaries[0]..position { weighting.has_weight(earlier) }
 }
 
 pub spec fn is_rising(boundaries: [Int]) -> Bool {

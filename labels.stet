@@ -9,10 +9,14 @@ pub fn labels<Label: Owned + Copy + Key>(
   items: [Item<Label>],
   boundaries: [Int],
   weighting: Weighting = Weighting.even(),
-) -> List<Period<Label>> fails CutError {
+) -> List<Period<Label>> fails CutError | MissingWeight {
   claim never panics
-  claim succeeds == can_cut(items, boundaries)
+  claim succeeds == (can_cut(items, boundaries) and weighs_periods(weighting, boundaries))
   claim if fails CutError(error) { is_at_fault(error, items, boundaries) }
+  claim if fails MissingWeight(error) {
+    can_cut(items, boundaries) and is_first_missing(error.position, boundaries, weighting)
+  }
+
   claim if succeeds {
     is_cut_of(result, items, boundaries, weighting) and keeps_values(result, items)
   }
@@ -29,7 +33,9 @@ pub fn labels<Label: Owned + Copy + Key>(
     }
   }
 
-  slots(items, boundaries).map(slot => {
+  found = slots(items, boundaries)
+  check_weights(weighting, span_of_periods(boundaries))
+  found.map(slot => {
     pieces = slot.pieces(items, weighting)
     slot.period(leading_label(pieces, slot.span, weighting), pieces, weighting)
   })

@@ -9,8 +9,9 @@ part totals, averages, labels, calendar, laws, proofs/calendar, proofs/totals
 import math
 import time
 import ./cutting {
-  Slot, can_cut, full_count_leaves_no_gap, is_at_fault, is_cut_of, is_period_of, is_rising,
-  keeps_values, measure_coverage, neighbors_are_unknown, overlapping, slots, weight_covered,
+  Slot, can_cut, check_weights, full_count_leaves_no_gap, is_at_fault, is_cut_of, is_first_missing,
+  is_in_periods, is_period_of, is_rising, keeps_values, measure_coverage, neighbors_are_unknown,
+  overlapping, slots, span_of_periods, weighs_periods, weight_covered,
 }
 import ./spans { covers, overlaps }
 import ./weighting as weightings { weights_add_up }
@@ -21,6 +22,7 @@ pub type Period<Value: Owned> = cutting.Period<Value>
 pub type Piece<Value: Owned> = cutting.Piece<Value>
 pub type Coverage = cutting.Coverage
 pub type CutError = cutting.CutError
+pub type MissingWeight = cutting.MissingWeight
 
 pub type Stretch = weightings.Stretch
 pub type Weighting = weightings.Weighting

@@ -47,6 +47,16 @@ pub fn merged(spans: [Span]) -> List<Span> {
   runs
 }
 
+// Returns the lowest position from `start` on that's in none of the runs.
+pub fn first_outside(runs: [Span], start: Int) -> Int {
+  proved require are_apart(runs)
+  claim result >= start and not covers(runs, result)
+  claim every position in start..result { covers(runs, position) }
+
+  at = runs.partition_point(run => run.end <= start)
+  if runs.get(at) is some(run) and run.has(start) { run.end } else { start }
+}
+
 pub spec fn covers(spans: [Span], position: Int) -> Bool {
   any span in spans { span.start <= position < span.end }
 }

@@ -26,11 +26,23 @@ pub fn totals(
   items: [Item<Int>],
   boundaries: [Int],
   weighting: Weighting = Weighting.even(),
-) -> Totals fails CutError | TooLarge {
+) -> Totals fails CutError | MissingWeight | TooLarge {
   claim never panics
-  claim succeeds == (can_cut(items, boundaries) and totals_fit(items, boundaries, weighting))
+  claim succeeds
+    == (can_cut(items, boundaries)
+      and weighs_totals(weighting, items, boundaries)
+      and totals_fit(items, boundaries, weighting))
   claim if fails CutError(error) { is_at_fault(error, items, boundaries) }
-  claim if fails TooLarge(error) { is_too_large(error, items, boundaries, weighting) }
+  claim if fails MissingWeight(error) {
+    can_cut(items, boundaries)
+      and is_first_missing_for_totals(error.position, items, boundaries, weighting)
+  }
+
+  claim if fails TooLarge(error) {
+    weighs_totals(weighting, items, boundaries)
+      and is_too_large(error, items, boundaries, weighting)
+  }
+
   claim if succeeds { is_cut_of(result.periods, items, boundaries, weighting) }
   claim if succeeds {
     every period in result.periods { has_right_total(period, items, weighting) }
@@ -46,8 +58,11 @@ pub fn totals(
       == items.sum(item => item.value)
   }
 
+  found = slots(items, boundaries)
+  check_weights(weighting, span_to_weigh(items, boundaries))
+
   var periods = List<Period<Int>>()
-  for at, slot in slots(items, boundaries) {
+  for at, slot in found {
     invariant periods.size == at
     invariant every done, period in periods {
       is_period_of(period, items, Span(boundaries[done], boundaries[done + 1]), weighting)
@@ -71,6 +86,27 @@ pub fn totals(
     before: Int.of(before) else fail TooLarge.before,
     after: Int.of(after) else fail TooLarge.after,
   }
+}
+
+// Returns the positions of the periods, and of each item that has a boundary strictly inside it.
+// They make one span, since such an item can only stick out across the first or the last boundary.
+fn span_to_weigh(items: [Item<Int>], boundaries: [Int]) -> Span {
+  proved require boundaries.size > 0, is_rising(boundaries)
+  claim every position: Int {
+    result.has(position) == needs_weight(position, items, boundaries)
+  }
+
+  periods = span_of_periods(boundaries)
+  var needed = periods
+  for item in items {
+    if item.span.start < periods.start < item.span.end {
+      needed.start = min(needed.start, item.span.start)
+    }
+
+    if item.span.start < periods.end < item.span.end { needed.end = max(needed.end, item.span.end) }
+  }
+
+  needed
 }
 
 // Returns none if the total doesn't fit in an Int.
@@ -182,6 +218,36 @@ pub spec fn has_right_total(period: Period<Int>, items: [Item<Int>], weighting: 
     and every piece in period.pieces {
       0 <= piece.item < items.size
         and piece.value == exact_share(items[piece.item], piece.span, weighting)
+    }
+}
+
+// Whether the position is in a period, or in an item that has a boundary strictly inside it.
+pub spec fn needs_weight(position: Int, items: [Item<Int>], boundaries: [Int]) -> Bool {
+  is_in_periods(position, boundaries) or any item in items {
+    item.span.start <= position < item.span.end
+      and any boundary in boundaries { item.span.start < boundary < item.span.end }
+  }
+}
+
+pub spec fn weighs_totals(weighting: Weighting, items: [Item<Int>], boundaries: [Int]) -> Bool {
+  every position: Int {
+    if needs_weight(position, items, boundaries) { weighting.has_weight(position) }
+  }
+}
+
+// Whether this is the lowest position that needs a weight and has none.
+pub spec fn is_first_missing_for_totals(
+  position: Int,
+  items: [Item<Int>],
+  boundaries: [Int],
+  weighting: Weighting,
+) -> Bool {
+  needs_weight(position, items, boundaries)
+    and not weighting.has_weight(position)
+    and every earlier: Int {
+      if earlier < position and needs_weight(earlier, items, boundaries) {
+        weighting.has_weight(earlier)
+      }
     }
 }
 

@@ -2,7 +2,7 @@
 
 part proofs/weighting
 
-import ./spans { Span, are_apart, overlaps }
+import ./spans { Span, are_apart, covers, first_outside, merged, overlaps }
 
 // Every position in the span has this weight.
 pub data Stretch { span: Span, weight: Int }
@@ -39,34 +39,48 @@ fn Step.weight_up_to(self, position: Int) -> i128 {
   @weight_before + Span(@start, position).length() * @weight
 }
 
-pub type Weighting { steps: List<Step> }
+// `given` holds the positions that have a weight. The steps count all others as 0.
+pub type Weighting { steps: List<Step>, given: List<Span> }
   claim are_chained(@steps)
+  claim are_apart(@given)
 
 // Gives every position a weight of 1, so that a span weighs its length.
 pub fn Weighting.even() -> Weighting {
   claim every span: Span { result.exact_weight(span) == max(span.end - span.start, 0) }
+  claim every position in Int.min_value()..Int.max_value() { result.has_weight(position) }
 
   Weighting.flat(1)
 }
 
-// Gives the positions in each stretch its weight, and all others the weight `elsewhere`. The
-// stretches may be in any order. They mustn't overlap, since there'd be no telling whether their
-// weights were meant to add, multiply or replace each other.
-pub fn Weighting.new(stretches: [Stretch], elsewhere: Int = 1) -> Weighting fails WeightingError {
+// Gives the positions in each stretch its weight, and all others the weight `elsewhere`. Without
+// that they have none, and a call that needs one fails. The stretches may be in any order. They
+// mustn't overlap, since there'd be no telling whether their weights were meant to add, multiply or
+// replace each other.
+pub fn Weighting.new(stretches: [Stretch], elsewhere: Int? = none) -> Weighting
+    fails WeightingError {
   claim never panics
   claim succeeds == can_weigh(stretches, elsewhere)
   claim if fails WeightingError(error) { is_at_fault(error, stretches, elsewhere) }
   claim if succeeds {
     every position in Int.min_value()..Int.max_value() {
-      has_given_weight(result.weight_at(position), position, stretches, elsewhere)
+      has_given_weight(result.weight_at(position), position, stretches, elsewhere else 0)
     }
   }
 
-  usual = Weight.of(elsewhere) else fail :negative_weight_elsewhere
+  claim if succeeds {
+    every position in Int.min_value()..Int.max_value() {
+      result.has_weight(position)
+        == (elsewhere is not none
+          or any each in stretches { each.span.start <= position < each.span.end })
+    }
+  }
+
+  usual = Weight.of(elsewhere else 0) else fail :negative_weight_elsewhere
   order =
     List.filled_by(stretches.size, index => index).sorted_by(index => stretches[index].span.start)
 
   var weighting = Weighting.flat(usual)
+  if elsewhere is none { weighting.given = merged(stretches.map(each => each.span)) }
   for rank, index in order {
     invariant every done in order[..rank] { stretches[done].span.end <= weighting.last_start() }
     invariant every done in order[..rank] {
@@ -106,8 +120,12 @@ pub fn Weighting.new(stretches: [Stretch], elsewhere: Int = 1) -> Weighting fail
 fn Weighting.flat(weight: Weight) -> Weighting {
   claim result.last_start() == Int.min_value()
   claim every position: Int { result.weight_at(position) == weight }
+  claim every position in Int.min_value()..Int.max_value() { result.has_weight(position) }
 
-  Weighting { steps: [Step { start: Int.min_value(), weight, weight_before: 0 }] }
+  Weighting {
+    steps: [Step { start: Int.min_value(), weight, weight_before: 0 }],
+    given: [Span(Int.min_value(), Int.max_value())],
+  }
 }
 
 fn Weighting.last_start(self) -> Int { @steps[@steps.size - 1].start }
@@ -121,6 +139,15 @@ fn Weighting.change_at(edit self, start: Int, weight: Weight) {
   }
 
   @steps.push(Step { start, weight, weight_before: @steps[@steps.size - 1].weight_up_to(start) })
+}
+
+// Returns the lowest position in the span that has no weight.
+internal fn Weighting.first_missing(self, span: Span) -> Int? {
+  claim every position in span.start..(result else span.end) { @has_weight(position) }
+  claim if result is some(position) { span.has(position) and not @has_weight(position) }
+
+  position = first_outside(@given, span.start)
+  if position < span.end { position } else { none }
 }
 
 // Returns the weight of runs that don't overlap.
@@ -145,7 +172,7 @@ internal fn Weighting.weight_of_runs(self, runs: [Span]) -> i128 {
   total
 }
 
-// Returns the sum of the weights of the span's positions.
+// Returns the sum of the weights of the span's positions. One that has no weight adds nothing.
 pub fn Weighting.weight_of(self, span: Span) -> i128 {
   claim result == @exact_weight(span)
 
@@ -161,8 +188,8 @@ fn Weighting.weight_up_to(self, position: Int) -> i128 {
 }
 
 // No weight is negative, no stretch is empty, and no two stretches share a position.
-pub spec fn can_weigh(stretches: [Stretch], elsewhere: Int) -> Bool {
-  elsewhere >= 0
+pub spec fn can_weigh(stretches: [Stretch], elsewhere: Int?) -> Bool {
+  (elsewhere else 0) >= 0
     and (every each in stretches { each.span.start < each.span.end and each.weight >= 0 })
     and every i in 0..stretches.size {
       every j in 0..stretches.size { i == j or not overlaps(stretches[i].span, stretches[j].span) }
@@ -170,12 +197,12 @@ pub spec fn can_weigh(stretches: [Stretch], elsewhere: Int) -> Bool {
 }
 
 // Whether what the error says of the input is true.
-pub spec fn is_at_fault(error: WeightingError, stretches: [Stretch], elsewhere: Int) -> Bool {
+pub spec fn is_at_fault(error: WeightingError, stretches: [Stretch], elsewhere: Int?) -> Bool {
   match error {
     :empty_stretch(i) =>
       0 <= i < stretches.size and stretches[i].span.end <= stretches[i].span.start
     :negative_weight(i) => 0 <= i < stretches.size and stretches[i].weight < 0
-    :negative_weight_elsewhere => elsewhere < 0
+    :negative_weight_elsewhere => elsewhere is some(weight) and weight < 0
     :overlapping_stretches(i, j) => 0 <= i < stretches.size
       and 0 <= j < stretches.size
       and i != j
@@ -196,6 +223,9 @@ pub spec fn Weighting.exact_weight(self, span: Span) -> Int {
   if span.end <= span.start { return 0 }
   running_weight(@steps, span.end) - running_weight(@steps, span.start)
 }
+
+// Whether the position was given a weight, even one of 0.
+pub spec fn Weighting.has_weight(self, position: Int) -> Bool { covers(@given, position) }
 
 pub spec fn Weighting.weight_at(self, position: Int) -> Int {
   running_weight(@steps, position + 1) - running_weight(@steps, position)

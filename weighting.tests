@@ -1,4 +1,4 @@
-import ./helpers { stretch }
+import ./helpers { positions, stretch }
 
 expect Weighting.even().weight_of(Span(-3, 10)) == 13
 expect Weighting.even().weight_of(Span(10, 3)) == 0
@@ -11,6 +11,22 @@ test "stretches may touch and come in any order" {
 
 test "a stretch can count less than the rest" {
   expect Weighting([stretch(5, 7, 1)], elsewhere: 2).weight_of(Span(0, 7)) == 12
+}
+
+test "without `elsewhere`, only the stretches have weights" {
+  weighting = Weighting([stretch(10, 12, 0), stretch(5, 10, 3), stretch(13, 14, 2)])
+  expect weighting.weight_of(Span(0, 20)) == 15 + 0 + 2
+  expect weighting.first_missing(Span(0, 20)) == 0
+  expect weighting.first_missing(Span(5, 20)) == 12
+  expect weighting.first_missing(Span(5, 12)) is none
+  expect weighting.first_missing(Span(20, 20)) is none
+}
+
+test "with `elsewhere`, even of 0, every position has a weight" {
+  everything = Span(Int.min_value(), Int.max_value())
+  expect Weighting([stretch(5, 10, 3)], elsewhere: each(0, 1)).first_missing(everything) is none
+  expect Weighting.even().first_missing(everything) is none
+  expect Weighting([]).first_missing(everything) == Int.min_value()
 }
 
 test "the heaviest weighting of the longest span is exact" {
@@ -57,4 +73,9 @@ test "a span weighs what its positions do" (drawn: Drawn, elsewhere: u8, start: 
   }
 
   expect Weighting(stretches, elsewhere).weight_of(span) == expected
+
+  weights = positions(span).map(at => stretches.first_where(each => each.span.has(at))?.weight)
+  expect Weighting(stretches).weight_of(span) == weights.sum(weight => weight else 0)
+  expect Weighting(stretches).first_missing(span)
+    == weights.find_where(weight => weight is none).map(offset => span.start + offset)
 }

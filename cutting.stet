@@ -2,7 +2,7 @@
 
 part proofs/cutting
 
-import ./spans { Span, are_apart, covers, merged, overlaps }
+import ./spans { Span, are_apart, covers, depth, merged, overlaps, repeated }
 import ./weighting { Weighting }
 
 // A value that was recorded over a span.
@@ -17,7 +17,13 @@ pub data Piece<Value: Owned> {
 }
 
 // How much of a period has at least one item over it, by plain length and by weight.
-pub data Coverage { covered_length: i128, length: i128, covered_weight: i128, weight: i128 }
+pub data Coverage {
+  covered_length: i128,
+  length: i128,
+  covered_weight: i128,
+  weight: i128,
+  overlapped_length: i128,  // How many of the period's positions lie in two or more items.
+}
 
 pub fn Coverage.is_complete(self) -> Bool { @covered_length == @length }
 
@@ -191,6 +197,7 @@ internal fn measure_coverage(parts: [Span], period: Span, weighting: Weighting) 
     length: period.length(),
     covered_weight: weighting.weight_of_runs(runs),
     weight: weighting.weight_of(period),
+    overlapped_length: repeated(parts).sum(run => run.length()),
   }
 }
 
@@ -305,7 +312,8 @@ pub spec fn keeps_values<Value: Owned>(periods: [Period<Value>], items: [Item<Va
   }
 }
 
-// Whether the coverage counts each position that any part covers, once.
+// Whether the coverage counts each position that any part covers, once, and likewise each that two
+// or more do.
 pub spec fn is_coverage_of(
   coverage: Coverage,
   parts: [Span],
@@ -318,6 +326,7 @@ pub spec fn is_coverage_of(
     and coverage.weight == weighting.exact_weight(period)
     and coverage.covered_length == positions.count(position => covers(parts, position))
     and coverage.covered_weight == weight_covered(parts, period, weighting)
+    and coverage.overlapped_length == positions.count(position => depth(parts, position) >= 2)
 }
 
 pub spec fn weight_covered(parts: [Span], period: Span, weighting: Weighting) -> Int {

@@ -21,8 +21,13 @@ test "an item that only touches a period has no piece in it" {
 test "a stretch that two items share is covered once" {
   periods =
     cut([item(2, 6, 1), item(0, 4, 2)], [0, 10], Weighting([stretch(5, 7, 3)], elsewhere: 1))
-  expect periods[0].coverage
-    == Coverage { covered_length: 6, length: 10, covered_weight: 8, weight: 14 }
+  expect periods[0].coverage == Coverage {
+    covered_length: 6,
+    length: 10,
+    covered_weight: 8,
+    weight: 14,
+    overlapped_length: 2,
+  }
 }
 
 test "one boundary makes no periods" {
@@ -67,6 +72,9 @@ test "pieces and coverage agree with a count of positions" (scene: Scene<Int>) {
       length: all.size,
       covered_weight: scene.weigh(covered),
       weight: scene.weigh(all),
+      overlapped_length: all.count(
+        position => items.count(each => is_in(position, each.span)) >= 2
+      ),
     }
   }
 }

@@ -117,3 +117,43 @@ test "a call names the lowest weight that's missing, or else `elsewhere` changes
     expect labels(bills, cuts, bare) == labels(bills, cuts, filled)
   }
 }
+
+test "a bill that's entered twice counts twice, and shows as an overlap" {
+  periods = totals([item(0, 30, 9000), item(0, 30, 9000)], [0, 30, 60]).periods
+  expect periods.map(period => (period.value, period.coverage.overlapped_length))
+    == [(some(18000), 30), (none, 0)]
+  expect periods[0].coverage.is_complete()
+}
+
+test "an overlap is the same in all three calls, whatever the values and weights" {
+  spans = [Span(-5, 10), Span(5, 20), Span(8, 12), Span(20, 25)]
+  step = each(0, 1)  // With 0, all the items have the same value.
+  items = List.filled_by(4, at => Item { span: spans[at], value: at * step })
+  weighting = if each(false, true) { Weighting([], elsewhere: 0) } else { Weighting.even() }
+  for coverages in coverages_by_call(items, [0, 30], weighting) {
+    expect coverages.map(each => (each.covered_length, each.overlapped_length)) == [(25, 7)]
+  }
+
+  for coverages in coverages_by_call(items, [0, 9, 30], weighting) {
+    expect coverages.map(each => each.overlapped_length) == [4, 3]
+  }
+}
+
+fn coverages_by_call(
+  items: [Item<Int>],
+  boundaries: [Int],
+  weighting: Weighting,
+) -> List<List<Coverage>> {
+  readings = items.map(each => Item { span: each.span, value: F64(each.value) })
+  [
+    totals(items, boundaries, weighting).periods.map(period => period.coverage),
+    averages(readings, boundaries, weighting).map(period => period.coverage),
+    labels(items, boundaries, weighting).map(period => period.coverage),
+  ]
+}
+
+test "an overlap can be longer than the largest Int" {
+  (least, most) = (Int.min_value(), Int.max_value())
+  period = totals([item(least, most, 1), item(least, most, 1)], [least, most]).periods[0]
+  expect period.value == 2 and period.coverage.overlapped_length == 18446744073709551615
+}

@@ -47,6 +47,22 @@ pub fn merged(spans: [Span]) -> List<Span> {
   runs
 }
 
+// Returns the positions that are in two or more of the spans, as `merged` would list them.
+pub fn repeated(spans: [Span]) -> List<Span> {
+  claim are_apart(result)
+  claim every position: Int { covers(result, position) == (depth(spans, position) >= 2) }
+
+  // No earlier span starts later than this one, so it repeats them as far as any of them reaches.
+  in_order = spans.sorted_by(span => span.start)
+  var repeats = List<Span>(), reach = Int.min_value()
+  for span in in_order {
+    if span.start < reach { repeats.push(Span(span.start, min(span.end, reach))) }
+    reach = max(reach, span.end)
+  }
+
+  merged(repeats)
+}
+
 // Returns the lowest position from `start` on that's in none of the runs.
 pub fn first_outside(runs: [Span], start: Int) -> Int {
   proved require are_apart(runs)
@@ -59,6 +75,11 @@ pub fn first_outside(runs: [Span], start: Int) -> Int {
 
 pub spec fn covers(spans: [Span], position: Int) -> Bool {
   any span in spans { span.start <= position < span.end }
+}
+
+// How many of the spans the position is in.
+pub spec fn depth(spans: [Span], position: Int) -> Int {
+  spans.count(span => span.start <= position < span.end)
 }
 
 pub spec fn overlaps(a: Span, b: Span) -> Bool { max(a.start, b.start) < min(a.end, b.end) }

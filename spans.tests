@@ -18,3 +18,8 @@ test "merging keeps the same positions, and leaves a gap between runs" (drawn: L
 
   for i in 1..runs.size { expect runs[i - 1].end < runs[i].start }
 }
+
+test "a position is repeated once, however many spans share it, and touching isn't sharing" {
+  spans = [Span(20, 25), Span(0, 20), Span(2, 6), Span(3, 4), Span(6, 8), Span(15, 16), Span(9, 9)]
+  expect repeated(spans) == [Span(2, 8), Span(15, 16)]
+}

@@ -192,12 +192,27 @@ internal fn measure_coverage(parts: [Span], period: Span, weighting: Weighting) 
     runs_count_once(runs, period.start, period.end, weighting)
   }
 
+  repeats = repeated(parts)
+  prove if are_inside {
+    every run in repeats { period.start <= run.start and run.end <= period.end }
+  } by {
+    prove every run in repeats { covers(repeats, run.start) and covers(repeats, run.end - 1) }
+    prove every run in repeats { covers(parts, run.start) and covers(parts, run.end - 1) }
+  }
+
+  prove if are_inside {
+    repeats.sum(run => run.end - run.start)
+      == range_list(period.start, period.end).count(position => depth(parts, position) >= 2)
+  } by {
+    runs_count_once(repeats, period.start, period.end, weighting)
+  }
+
   Coverage {
     covered_length: runs.sum(run => run.length()),
     length: period.length(),
     covered_weight: weighting.weight_of_runs(runs),
     weight: weighting.weight_of(period),
-    overlapped_length: repeated(parts).sum(run => run.length()),
+    overlapped_length: repeats.sum(run => run.length()),
   }
 }
 

@@ -55,7 +55,17 @@ pub fn repeated(spans: [Span]) -> List<Span> {
   // No earlier span starts later than this one, so it repeats them as far as any of them reaches.
   in_order = spans.sorted_by(span => span.start)
   var repeats = List<Span>(), reach = Int.min_value()
-  for span in in_order {
+  for at, span in in_order {
+    invariant every each in in_order[..at] { each.end <= reach }
+    invariant reach == Int.min_value() or any each in in_order[..at] { each.end == reach }
+    invariant every position: Int {
+      covers(repeats, position) == (depth(in_order[..at], position) >= 2)
+    }
+
+    prove every position: Int {
+      if position >= span.start { (depth(in_order[..at], position) >= 1) == (position < reach) }
+    }
+
     if span.start < reach { repeats.push(Span(span.start, min(span.end, reach))) }
     reach = max(reach, span.end)
   }

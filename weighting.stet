@@ -80,7 +80,7 @@ pub fn Weighting.new(stretches: [Stretch], elsewhere: Int? = none) -> Weighting
     List.filled_by(stretches.size, index => index).sorted_by(index => stretches[index].span.start)
 
   var weighting = Weighting.flat(usual)
-  if elsewhere is none { weighting.given = merged(stretches.map(each => each.span)) }
+  if elsewhere is none { weighting.limit_to(stretches) }
   for rank, index in order {
     invariant every done in order[..rank] { stretches[done].span.end <= weighting.last_start() }
     invariant every done in order[..rank] {
@@ -126,6 +126,12 @@ fn Weighting.flat(weight: Weight) -> Weighting {
     steps: [Step { start: Int.min_value(), weight, weight_before: 0 }],
     given: [Span(Int.min_value(), Int.max_value())],
   }
+}
+
+// Leaves the positions outside the stretches without a weight. If `new` did this itself, every proof
+// about a weighting would rest on the unproved claim of its sort.
+fn Weighting.limit_to(edit self, stretches: [Stretch]) {
+  @given = merged(stretches.map(each => each.span))
 }
 
 fn Weighting.last_start(self) -> Int { @steps[@steps.size - 1].start }

@@ -163,6 +163,27 @@ pub proof fn complete_means_no_gap<Value: Owned>(
   }
 }
 
+// A period's overlapped length is the number of its positions that lie in two or more items.
+pub proof fn overlap_counts_shared_positions<Value: Owned>(
+  period: Period<Value>,
+  items: [Item<Value>],
+  weighting: Weighting,
+) {
+  require is_period_of(period, items, period.span, weighting)
+
+  claim period.coverage.overlapped_length
+    == range_list(period.span.start, period.span.end).count(position => {
+      items.count(item => item.span.start <= position < item.span.end) >= 2
+    })
+
+  spec parts = period.pieces.map(piece => piece.span)
+  prove every position in period.span.start..period.span.end {
+    depth(parts, position) == items.count(item => item.span.start <= position < item.span.end)
+  } by {
+    pieces_are_as_deep(period.pieces, items, items.size, period.span, weighting, position)
+  }
+}
+
 // What the item at this index has among the pieces, which is 0 if none of them is from it.
 pub spec fn amount_from(index: Int, pieces: [Piece<Int>]) -> Int {
   pieces.sum(piece => if piece.item == index { piece.value } else { 0 })

@@ -128,8 +128,8 @@ fn Weighting.flat(weight: Weight) -> Weighting {
   }
 }
 
-// Leaves the positions outside the stretches without a weight. If `new` did this itself, every proof
-// about a weighting would rest on the unproved claim of its sort.
+// Leaves the positions outside the stretches without a weight. If `new` did this itself, every
+// proof about a weighting would rest on the unproved claim of its sort.
 fn Weighting.limit_to(edit self, stretches: [Stretch]) {
   @given = merged(stretches.map(each => each.span))
 }

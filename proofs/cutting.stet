@@ -76,3 +76,27 @@ pub proof fn full_count_leaves_no_gap(parts: [Span], start: Int, end: Int) {
 
   if start < end { full_count_leaves_no_gap(parts, start, end - 1) }
 }
+
+// A position of a period is in as many of its pieces as it is items.
+pub proof fn pieces_are_as_deep<Value: Owned>(
+  pieces: [Piece<Value>],
+  items: [Item<Value>],
+  count: Int,
+  span: Span,
+  weighting: Weighting,
+  position: Int,
+) {
+  require 0 <= count <= items.size, span.start <= position < span.end
+  require pieces.size == overlapping(items, count, span).size
+  require every at, piece in pieces {
+    piece.item == overlapping(items, count, span)[at] and is_piece_of(piece, items, span, weighting)
+  }
+
+  claim depth(pieces.map(piece => piece.span), position)
+    == items[..count].count(item => item.span.start <= position < item.span.end)
+
+  if count > 0 {
+    earlier = if overlaps(items[count - 1].span, span) { pieces[..pieces.size - 1] } else { pieces }
+    pieces_are_as_deep(earlier, items, count - 1, span, weighting, position)
+  }
+}

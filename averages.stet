@@ -48,6 +48,11 @@ pub fn averages(
     }
   }
 
+  // An average depends on its pieces alone.
+  claim if succeeds {
+    every period in result { is_average_of(period.value, period.pieces) }
+  }
+
   if items.find_where(item => not item.value.is_finite()) is some(index) {
     fail NotFinite { item: index }
   }
@@ -67,6 +72,8 @@ fn period_with_average(slot: Slot, items: [Item<F64>], weighting: Weighting) -> 
   claim if result.value is some(mean) and weighted_mean(result.pieces) returns estimate {
     stands_for(mean, estimate, result.pieces)
   }
+
+  claim is_average_of(result.value, result.pieces)
 
   pieces = slot.pieces(items, weighting)
   prove every piece in pieces { piece.weight >= 0 } by {
@@ -159,6 +166,14 @@ fn short_parts(weight: i128) -> [i128; 3] {
 }
 
 // The claims are written in terms of these definitions.
+
+// Whether the value is, to the bit, what `average` works out from these pieces.
+spec fn is_average_of(value: F64?, pieces: [Piece<F64>]) -> Bool {
+  pieces.size <= Size.max_items()
+    and (every piece in pieces { piece.value.is_finite() and piece.weight >= 0 })
+    and average(pieces) returns _
+    and identical(value, average(pieces))
+}
 
 // A piece that weighs 0 counts for nothing beside any other.
 spec fn counts(piece: Piece<F64>, pieces: [Piece<F64>]) -> Bool {

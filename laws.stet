@@ -184,6 +184,49 @@ pub proof fn overlap_counts_shared_positions<Value: Owned>(
   }
 }
 
+// If a call succeeds with a weighting that has no `elsewhere`, it succeeds with any `elsewhere`,
+// and gives the very same result.
+pub proof fn elsewhere_changes_no_answer(
+  amounts: [Item<Int>],
+  readings: [Item<F64>],
+  names: [Item<Text>],
+  boundaries: [Int],
+  stretches: [Stretch],
+  elsewhere: Int,
+  bare: Weighting,
+  filled: Weighting,
+) {
+  require can_be_passed(amounts, boundaries),
+    can_be_passed(readings, boundaries),
+    can_be_passed(names, boundaries)
+  require stretches.size <= Size.max_items(), fits(elsewhere)
+  require Weighting(stretches) returns without and identical(without, bare)
+  require Weighting(stretches, elsewhere) returns given and identical(given, filled)
+
+  claim if totals(amounts, boundaries, bare) returns answer {
+    identical(totals(amounts, boundaries, filled), answer)
+  }
+
+  claim if averages(readings, boundaries, bare) returns _ {
+    not (averages(readings, boundaries, filled) fails)
+  }
+
+  claim if averages(readings, boundaries, bare) returns answer
+      and averages(readings, boundaries, filled) returns other {
+    identical(other, answer)
+  }
+
+  claim if labels(names, boundaries, bare) returns answer {
+    identical(labels(names, boundaries, filled), answer)
+  }
+
+  prove keeps_weights(filled, bare)
+
+  totals_agree(amounts, boundaries, bare, filled)
+  averages_agree(readings, boundaries, bare, filled)
+  labels_agree(names, boundaries, bare, filled)
+}
+
 // What the item at this index has among the pieces, which is 0 if none of them is from it.
 pub spec fn amount_from(index: Int, pieces: [Piece<Int>]) -> Int {
   pieces.sum(piece => if piece.item == index { piece.value } else { 0 })

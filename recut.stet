@@ -4,7 +4,7 @@ pub module
 
 must only panic explicitly
 
-part totals, averages, labels, calendar, laws, proofs/calendar, proofs/totals
+part totals, averages, labels, calendar, laws, proofs/calendar, proofs/elsewhere, proofs/totals
 
 import math
 import time

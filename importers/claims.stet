@@ -1,5 +1,5 @@
 // Has claims that rest on the package's, so its release has to prove those again. It relies on each
-// public function, and on the laws about fine and coarse periods.
+// public function, and on the laws about fine and coarse periods, `elsewhere` and overlaps.
 import recut { Item, Period, Span, Stretch, Weighting }
 import time
 
@@ -84,12 +84,38 @@ fn in_halves(
   (recut.totals(bills, coarse, weighting), recut.totals(bills, fine, weighting))
 }
 
+fn with_and_without_elsewhere(
+  bills: [Item<Int>],
+  cuts: [Int],
+  stretches: [Stretch],
+) -> (recut.Totals, recut.Totals) {
+  claim if succeeds { identical(result.0, result.1) }
+
+  (bare, filled) = (Weighting(stretches), Weighting(stretches, elsewhere: 5))
+  proof recut.elsewhere_changes_no_answer(bills, [], [], cuts, stretches, 5, bare, filled)
+  (recut.totals(bills, cuts, bare), recut.totals(bills, cuts, filled))
+}
+
+fn days_billed_twice(bills: [Item<Int>], month: Span, weighting: Weighting) -> i128 {
+  claim if succeeds {
+    result == range_list(month.start, month.end).count(position => {
+      bills.count(bill => bill.span.start <= position < bill.span.end) >= 2
+    })
+  }
+
+  period = recut.totals(bills, [month.start, month.end], weighting).periods[0]
+  proof recut.overlap_counts_shared_positions(period, bills, weighting)
+  period.coverage.overlapped_length
+}
+
 fn main() {
   date = time.Date { year: 2027, month: 1, day: 15 }
   (span, cuts) = (day(date), month_of(date))
   weighting = heating(span)
   _ = costs([Item { span, value: 100 }], cuts, weighting)
   _ = in_halves([Item { span, value: 100 }], weighting, [0, 30], [0, 15, 30])
+  _ = with_and_without_elsewhere([], [0, 30], [Stretch { span: Span(0, 30), weight: 2 }])
+  _ = days_billed_twice([Item { span, value: 100 }], span, weighting)
   _ = temperatures([Item { span, value: 2.5 }], cuts)
   _ = tariffs([Item { span, value: Tariff.day }], cuts, weighting)
 }

@@ -24,20 +24,27 @@ fn has_mean(period: Period<F64>, items: [Item<Int>]) -> Bool {
   (mean - expected).abs() <= 2.0 * F64.epsilon() * expected
 }
 
-fn run(shape: Str, items: [Item<Int>], boundaries: [Int], weighting: Weighting) {
+fn overlap_in<Value: Owned>(periods: [Period<Value>]) -> i128 {
+  periods.sum(period => period.coverage.overlapped_length)
+}
+
+fn run(shape: Str, items: [Item<Int>], boundaries: [Int], weighting: Weighting, overlap: Int) {
   started = Clock.monotonic()
   spread = recut.totals(items, boundaries, weighting)
   inside = spread.periods.sum(period => period.value else panic("every period is covered"))
   check(spread.before + inside + spread.after == items.sum(item => item.value), shape)
+  check(overlap_in(spread.periods) == overlap, shape)
 
   steady = items.map(item => Item { span: item.span, value: 0.1 })
   check(recut.averages(steady, boundaries, weighting).all(period => period.value == 0.1), shape)
 
   varied = items.map(item => Item { span: item.span, value: F64(item.value) })
-  check(recut.averages(varied, boundaries, weighting).all(period => has_mean(period, items)), shape)
+  means = recut.averages(varied, boundaries, weighting)
+  check(means.all(period => has_mean(period, items)) and overlap_in(means) == overlap, shape)
 
   chosen = recut.labels(items, boundaries, weighting)
   check(chosen.all(period => period.pieces.any(piece => period.value == piece.value)), shape)
+  check(overlap_in(chosen) == overlap, shape)
   Console.print("{shape}: {Clock.monotonic() - started}")
 }
 
@@ -48,7 +55,27 @@ fn main() {
   weighting = Weighting(stretches, elsewhere: 1)
 
   fine = List.filled_by(count, at => at * 10 + 5)
-  run("many items in many periods", scattered(count, 10), fine, weighting)
-  run("one item in many periods", scattered(1, count * 10), fine, weighting)
-  run("many overlapping items in one period", scattered(count, count), [5, count * 9], weighting)
+  run("many items in many periods", scattered(count, 10), fine, weighting, overlap: 0)
+  run("one item in many periods", scattered(1, count * 10), fine, weighting, overlap: 0)
+  run(
+    "many overlapping items in one period",
+    scattered(count, count),
+    [5, count * 9],
+    weighting,
+    overlap: count * 9 - 10,
+  )
+
+  // These stretches touch, and reach exactly as far as the items do.
+  no_elsewhere =
+    Weighting(scattered(count, 10).map(item => Stretch { span: item.span, weight: item.value % 5 }))
+  copies = List.filled_by(count, index => Item { span: Span(0, count * 10), value: index })
+  run("many items over the same span", copies, [5, count * 9], no_elsewhere, overlap: count * 9 - 5)
+
+  too_long = copies + [Item { span: Span(0, count * 10 + 1), value: 1 }]
+  _ = recut.totals(too_long, [5, count * 9], no_elsewhere) catch recut.MissingWeight(error) {
+    check(error.position == count * 10, "a missing weight")
+    return
+  }
+
+  panic("the last position has no weight")
 }

@@ -2,7 +2,7 @@
 
 part proofs/cutting
 
-import ./spans { Span, are_apart, covers, depth, merged, overlaps, repeated }
+import ./spans { Merged, Span, are_apart, covers, depth, merged, overlaps }
 import ./weighting { Weighting }
 
 // A value that was recorded over a span.
@@ -175,7 +175,7 @@ internal fn measure_coverage(parts: [Span], period: Span, weighting: Weighting) 
     and every part in parts { period.start <= part.start and part.end <= period.end }
   claim if are_inside { is_coverage_of(result, parts, period, weighting) }
 
-  runs = merged(parts)
+  Merged { runs, repeats } = merged(parts)
   prove if are_inside {
     every run in runs { period.start <= run.start and run.end <= period.end }
   } by {
@@ -192,7 +192,6 @@ internal fn measure_coverage(parts: [Span], period: Span, weighting: Weighting) 
     runs_count_once(runs, period.start, period.end, weighting)
   }
 
-  repeats = repeated(parts)
   prove if are_inside {
     every run in repeats { period.start <= run.start and run.end <= period.end }
   } by {

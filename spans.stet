@@ -25,52 +25,54 @@ pub fn Span.intersection(self, other: Span) -> Span {
   Span(max(@start, other.start), min(@end, other.end))
 }
 
-// Returns the same positions as a list of spans that are in order and don't touch.
-pub fn merged(spans: [Span]) -> List<Span> {
-  claim are_apart(result)
-  claim every position: Int { covers(result, position) == covers(spans, position) }
+// `runs` holds the positions that are in any span, and `repeats` those that are in two or more.
+// Each is a list of spans that are in order and don't touch.
+pub data Merged { runs: List<Span>, repeats: List<Span> }
 
-  in_order = spans.sorted_by(span => span.start)
-  var runs = List<Span>()
-  for at, span in in_order {
-    invariant runs.size == 0 or (at > 0 and runs[runs.size - 1].start <= in_order[at - 1].start)
-    invariant every position: Int { covers(runs, position) == covers(in_order[..at], position) }
-
-    if span.is_empty() { continue }
-    if edit runs.last() is some(run) and span.start <= run.end {
-      run.end = max(run.end, span.end)
-    } else {
-      runs.push(span)
-    }
+pub fn merged(spans: [Span]) -> Merged {
+  claim are_apart(result.runs) and are_apart(result.repeats)
+  claim every position: Int { covers(result.runs, position) == covers(spans, position) }
+  claim every position: Int {
+    covers(result.repeats, position) == (depth(spans, position) >= 2)
   }
 
-  runs
-}
-
-// Returns the positions that are in two or more of the spans, as `merged` would list them.
-pub fn repeated(spans: [Span]) -> List<Span> {
-  claim are_apart(result)
-  claim every position: Int { covers(result, position) == (depth(spans, position) >= 2) }
-
-  // No earlier span starts later than this one, so it repeats them as far as any of them reaches.
   in_order = spans.sorted_by(span => span.start)
-  var repeats = List<Span>(), reach = Int.min_value()
+  var runs = List<Span>(), repeats = List<Span>()
   for at, span in in_order {
-    invariant every each in in_order[..at] { each.end <= reach }
-    invariant reach == Int.min_value() or any each in in_order[..at] { each.end == reach }
+    invariant are_apart(runs) and are_apart(repeats)
+    invariant runs.size == 0 or (at > 0 and runs[runs.size - 1].start <= in_order[at - 1].start)
+    invariant repeats.size == 0
+      or (at > 0 and repeats[repeats.size - 1].start <= in_order[at - 1].start)
+    invariant every position: Int { covers(runs, position) == covers(in_order[..at], position) }
     invariant every position: Int {
       covers(repeats, position) == (depth(in_order[..at], position) >= 2)
     }
 
     prove every position: Int {
-      if position >= span.start { (depth(in_order[..at], position) >= 1) == (position < reach) }
+      (depth(in_order[..at], position) >= 1) == covers(runs, position)
     }
 
-    if span.start < reach { repeats.push(Span(span.start, min(span.end, reach))) }
-    reach = max(reach, span.end)
+    // Only the last run can reach into this span.
+    if runs.last() is some(run) { add_to_runs(edit repeats, span.intersection(run)) }
+    add_to_runs(edit runs, span)
   }
 
-  merged(repeats)
+  Merged { runs, repeats }
+}
+
+fn add_to_runs(edit runs: List<Span>, span: Span) {
+  proved require are_apart(runs), runs.size == 0 or runs[runs.size - 1].start <= span.start
+  claim are_apart(runs) and (runs.size == 0 or runs[runs.size - 1].start <= span.start)
+  claim every position: Int {
+    covers(runs, position) == (covers(old runs, position) or span.start <= position < span.end)
+  }
+
+  if span.is_empty() { return }
+  if edit runs.last() is some(run) and span.start <= run.end {
+    run.end = max(run.end, span.end)
+  } else {
+    runs.push(span)
+  }
 }
 
 // Returns the lowest position from `start` on that's in none of the runs.

@@ -6,12 +6,12 @@ expect Span(3, 10).intersection(Span(10, 20)).is_empty()
 
 test "spans that overlap, touch or nest are merged, in any order" {
   spans = [Span(20, 25), Span(0, 10), Span(2, 4), Span(10, 12), Span(22, 30)]
-  expect merged(spans) == [Span(0, 12), Span(20, 30)]
+  expect merged(spans).runs == [Span(0, 12), Span(20, 30)]
 }
 
 test "merging keeps the same positions, and leaves a gap between runs" (drawn: List<(u8, u8)>) {
   spans = drawn.map(((start, length)) => Span(start % 40, start % 40 + length % 9))
-  runs = merged(spans)
+  runs = merged(spans).runs
   for position in -1..50 {
     expect runs.any(run => run.has(position)) == spans.any(span => span.has(position))
   }
@@ -21,5 +21,5 @@ test "merging keeps the same positions, and leaves a gap between runs" (drawn: L
 
 test "a position is repeated once, however many spans share it, and touching isn't sharing" {
   spans = [Span(20, 25), Span(0, 20), Span(2, 6), Span(3, 4), Span(6, 8), Span(15, 16), Span(9, 9)]
-  expect repeated(spans) == [Span(2, 8), Span(15, 16)]
+  expect merged(spans).repeats == [Span(2, 8), Span(15, 16)]
 }

@@ -131,7 +131,7 @@ fn Weighting.flat(weight: Weight) -> Weighting {
 // Leaves the positions outside the stretches without a weight. If `new` did this itself, every
 // proof about a weighting would rest on the unproved claim of its sort.
 fn Weighting.limit_to(edit self, stretches: [Stretch]) {
-  @given = merged(stretches.map(each => each.span))
+  @given = merged(stretches.map(each => each.span)).runs
 }
 
 fn Weighting.last_start(self) -> Int { @steps[@steps.size - 1].start }

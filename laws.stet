@@ -207,6 +207,7 @@ pub proof fn elsewhere_changes_no_answer(
     identical(totals(amounts, boundaries, filled), answer)
   }
 
+  // This takes two claims, since no proof rules out the panic for a mean that's NaN.
   claim if averages(readings, boundaries, bare) returns _ {
     not (averages(readings, boundaries, filled) fails)
   }
@@ -220,6 +221,7 @@ pub proof fn elsewhere_changes_no_answer(
     identical(labels(names, boundaries, filled), answer)
   }
 
+  // A call reads only weights that `bare` has, and `filled` has the same ones.
   prove keeps_weights(filled, bare)
 
   totals_agree(amounts, boundaries, bare, filled)

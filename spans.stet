@@ -39,17 +39,12 @@ pub fn merged(spans: [Span]) -> Merged {
   in_order = spans.sorted_by(span => span.start)
   var runs = List<Span>(), repeats = List<Span>()
   for at, span in in_order {
-    invariant are_apart(runs) and are_apart(repeats)
     invariant runs.size == 0 or (at > 0 and runs[runs.size - 1].start <= in_order[at - 1].start)
     invariant repeats.size == 0
       or (at > 0 and repeats[repeats.size - 1].start <= in_order[at - 1].start)
     invariant every position: Int { covers(runs, position) == covers(in_order[..at], position) }
     invariant every position: Int {
       covers(repeats, position) == (depth(in_order[..at], position) >= 2)
-    }
-
-    prove every position: Int {
-      (depth(in_order[..at], position) >= 1) == covers(runs, position)
     }
 
     // Only the last run can reach into this span.

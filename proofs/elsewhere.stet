@@ -41,10 +41,6 @@ proof fn cuts_agree<Value: Owned>(
     piece.item == other.item and piece.span == other.span and piece.weight == other.weight
   }
 
-  prove every at, piece in first.pieces {
-    piece.item == second.pieces[at].item and piece.span == second.pieces[at].span
-  }
-
   prove every piece in first.pieces {
     a.exact_weight(piece.span) == b.exact_weight(piece.span)
   } by {
@@ -53,7 +49,6 @@ proof fn cuts_agree<Value: Owned>(
 
   spec parts = first.pieces.map(piece => piece.span)
   prove parts == second.pieces.map(piece => piece.span)
-  prove weight_covered(parts, first.span, a) == weight_covered(parts, first.span, b)
   weights_agree(first.span.start, first.span.end, a, b)
 }
 
@@ -114,8 +109,6 @@ proof fn period_totals_agree(
   claim identical(first, second)
 
   cuts_agree(first, second, items, a, b)
-  prove every at, piece in first.pieces { piece.value == second.pieces[at].value }
-  prove identical(first.pieces, second.pieces)
 }
 
 // The rules for choosing a label leave no choice.
@@ -135,7 +128,6 @@ proof fn winners_agree<Label: Owned + Key>(
 
   prove weight_with(first, pieces, period, a) == weight_with(first, pieces, period, b)
   prove weight_with(second, pieces, period, a) == weight_with(second, pieces, period, b)
-  prove first_with(first, pieces) == first_with(second, pieces)
 }
 
 proof fn totals_agree(items: [Item<Int>], boundaries: [Int], bare: Weighting, filled: Weighting) {
@@ -154,8 +146,6 @@ proof fn totals_agree(items: [Item<Int>], boundaries: [Int], bare: Weighting, fi
       } by {
         period_totals_agree(answer.periods[at], other.periods[at], items, bare, filled)
       }
-
-      prove identical(answer.periods, other.periods)
     }
   }
 }
@@ -177,10 +167,7 @@ proof fn averages_agree(items: [Item<F64>], boundaries: [Int], bare: Weighting, 
     if averages(items, boundaries, filled) returns other {
       prove every at in 0..answer.size { identical(answer[at], other[at]) } by {
         cuts_agree(answer[at], other[at], items, bare, filled)
-        prove identical(answer[at].pieces, other[at].pieces)
       }
-
-      prove identical(answer, other)
     }
   }
 }

@@ -82,7 +82,7 @@ test "a weight can be missing at either end of Int" {
     == (4, [], 4)
 }
 
-// Half of the runs leave a single position without a weight, so that calls often succeed.
+// Half of the runs leave at most one position without a weight, so that calls often succeed.
 test "a call names the lowest weight that's missing, or else `elsewhere` changes nothing" (
   scene: Scene<i8>,
   holes: List<Position>,

@@ -75,7 +75,7 @@ your values: a thousand items of 1 over the same week all fall on its middle day
 
 Time and memory grow with the number of items, periods and pieces, and time by a logarithm more. A
 million items in a million periods take about two seconds a call, with a million stretches. A million
-that all overlap in one period take no longer.
+that all overlap in one period take about as long.
 
 ## What's proved
 

@@ -62,8 +62,8 @@ item, so one that's entered twice counts twice. To spot that, look at a period's
 
 A call fails, saying which input is at fault, for an empty or backward span, boundaries that are
 missing or don't rise, a negative weight, stretches that overlap, an average that isn't finite, a
-missing weight, or a total that doesn't fit in an Int. [NOTES.md](NOTES.md) has the rules for rounding, ties
-and weights of 0.
+missing weight, or a total that doesn't fit in an Int. [NOTES.md](NOTES.md) has the rules for
+rounding, ties and weights of 0.
 
 A weight is never guessed. Every call needs one for each position of each period, covered or not,
 and `totals` also needs one for each position of any item that has a boundary strictly inside it. So
@@ -74,8 +74,8 @@ Each item is rounded by itself, and like items round alike. So count in units th
 your values: a thousand items of 1 over the same week all fall on its middle day.
 
 Time and memory grow with the number of items, periods and pieces, and time by a logarithm more. A
-million items in a million periods take about two seconds a call, with a million stretches. A million
-that all overlap in one period take about as long.
+million items in a million periods take about two seconds a call, with a million stretches. A
+million that all overlap in one period take about as long.
 
 ## What's proved
 

@@ -9,6 +9,7 @@ None. The owner's answers to the earlier ones are under "Decided by the owner" b
 2. My days add up to my months: cutting finely and adding gives the same totals as cutting coarsely,
    for each item as well as for each period.
 3. A period that nothing covers is unknown, and never 0. A period that anything covers has a value.
+   For `accruals`, this is about the recorded value.
 4. Each period gets its fair share of a bill, to within one unit, and a bill never becomes a refund.
 5. A period lists exactly the pieces that fall in it, and its coverage counts no stretch twice.
 6. An average is weighted by length, and never lies outside the values that went into it. It's
@@ -21,6 +22,11 @@ None. The owner's answers to the earlier ones are under "Decided by the owner" b
    `elsewhere`, it gives the very same result with any `elsewhere`.
 10. A period's overlapped length is exactly the number of its positions that lie in two or more
     items.
+11. Estimates never mix with records: the recorded part of `accruals` is exactly what `totals`
+    gives, and no covered position is estimated.
+12. My estimated days add up to my estimated months, whatever the other boundaries are.
+13. Where both calls of `accruals` succeed, adding an item that starts at or after a period's end
+    changes nothing in that period.
 
 ## Other rules
 
@@ -44,6 +50,22 @@ None. The owner's answers to the earlier ones are under "Decided by the owner" b
 - A partly covered total isn't scaled up.
 - The limit on `must not panic` in rule 8 is accepted.
 - A steady -0.0 averages to 0.0.
+- A gap is a longest run of positions that no item covers, wherever the boundaries fall. Its first
+  positions, as many as the reach, are estimated, unless it comes before the earliest item.
+- A gap's basis is the positions just before it, as many as the look-back, but none before the
+  earliest item's start. It has the total and covered weight that `totals` would give it as a
+  period.
+- The running estimate at a position is the basis's total, times the weight from the gap's start up
+  to there, divided by the basis's covered weight. It's rounded to the nearest unit, with halves
+  going away from 0, and a piece gets the difference between its ends. If the covered weight is 0,
+  plain length takes the place of weight in both the basis and the gap.
+- A period's full total is unknown unless each of its positions is covered or estimated.
+- `accruals` needs the weights that `totals` does. For each estimated piece, it also needs those
+  from its gap's start to its end, and those that `totals` would need for its basis as a period.
+- `accruals` reports bad boundaries and empty items, then a look-back below 1, then a reach below 1,
+  then the lowest missing weight, and then a number that doesn't fit in an Int. That can only be a
+  recorded total, a piece's basis total, the running estimate at a piece's end, or a period's
+  estimate or full total.
 
 ### Chosen here
 - An average's value that isn't finite is reported ahead of every other fault, including a missing
@@ -58,3 +80,7 @@ None. The owner's answers to the earlier ones are under "Decided by the owner" b
   of one position.
 - One boundary makes no periods, and splits the totals into `before` and `after`.
 - Averages and labels report nothing about what falls outside the periods.
+- If several numbers are too large, `accruals` names a recorded total first, then the earliest basis
+  total, then the earliest running estimate, and then the earliest period's estimate or full total.
+- A recorded piece names its item by index. So in rule 13, an item that's added anywhere but at the
+  end of the list still renumbers the items after it.

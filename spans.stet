@@ -80,6 +80,22 @@ pub fn first_outside(runs: [Span], start: Int) -> Int {
   if runs.get(at) is some(run) and run.has(start) { run.end } else { start }
 }
 
+// Returns the positions of the span that are in none of the runs, in order.
+pub fn gaps_in(runs: [Span], span: Span) -> List<Span> {
+  proved require are_apart(runs)
+
+  var gaps = List<Span>(), start = span.start
+  for at in runs.partition_point(run => run.end <= span.start)..runs.size {
+    run = runs[at]
+    if run.start >= span.end { break }
+    if start < run.start { gaps.push(Span(start, run.start)) }
+    start = run.end
+  }
+
+  if start < span.end { gaps.push(Span(start, span.end)) }
+  gaps
+}
+
 pub spec fn covers(spans: [Span], position: Int) -> Bool {
   any span in spans { span.start <= position < span.end }
 }

@@ -4,7 +4,8 @@ pub module
 
 must only panic explicitly
 
-part totals, averages, labels, calendar, laws, proofs/calendar, proofs/elsewhere, proofs/totals
+part totals, averages, labels, accruals, bases, calendar, laws
+part proofs/calendar, proofs/elsewhere, proofs/totals
 
 import math
 import time
@@ -13,7 +14,7 @@ import ./cutting {
   is_in_periods, is_period_of, is_rising, keeps_values, measure_coverage, neighbors_are_unknown,
   overlapping, pieces_are_as_deep, slots, span_of_periods, weighs_periods, weight_covered,
 }
-import ./spans { covers, depth, overlaps }
+import ./spans { covers, depth, merged, overlaps }
 import ./weighting as weightings { weights_add_up }
 
 pub type Span = spans.Span

@@ -1,0 +1,31 @@
+import ./helpers { Position, Scene, item }
+
+fn measured(spans: [Span], items: [Item<Int>], weighting: Weighting) -> List<Basis> {
+  measure_bases(spans, items, merged(items.map(each => each.span)).runs, weighting)
+}
+
+test "a basis has what `totals` gives it as a period" (
+  scene: Scene<i32>,
+  ends: List<Position>,
+  look_back: u8,
+) {
+  items = scene.items().map(each => Item { span: each.span, value: Int(each.value) })
+
+  // As with real bases, several may start at the same position.
+  spans = ends.sorted().map(end => Span(max(end - 1 - look_back % 20, -13), end))
+  expected = spans.map(span => {
+    period = totals(items, [span.start, span.end], scene.weighting()).periods[0]
+    Coverage { covered_length, covered_weight, .. } = period.coverage
+    Basis { span, total: period.value else 0, covered_length, covered_weight }
+  })
+
+  expect measured(spans, items, scene.weighting()) == expected
+}
+
+test "a basis is refused only if its own total is too large" {
+  most = Int.max_value()
+  items = [item(0, 1, most), item(2, 3, most), item(4, 5, most), item(6, 7, -most)]
+  bases = measured([Span(2, 7), Span(4, 7)], items, Weighting.even())
+  expect bases.map(basis => basis.total) == [most, 0]
+  expect measured([Span(0, 1), Span(0, 3)], items, Weighting.even()) fails :basis_total(3)
+}

@@ -57,6 +57,21 @@ MissingWeight is Shown {
 // A period that has no value yet, with the indexes of the items that overlap it.
 internal data Slot { span: Span, items: List<Int> }
 
+internal fn check_cuts<Value: Owned>(items: [Item<Value>], boundaries: [Int]) fails CutError {
+  claim succeeds == can_cut(items, boundaries)
+  claim if fails CutError(error) { is_at_fault(error, items, boundaries) }
+
+  if boundaries.is_empty() { fail :no_boundaries }
+  for index in 1..boundaries.size {
+    invariant is_rising(boundaries[..index])
+
+    if boundaries[index] <= boundaries[index - 1] { fail :boundary_out_of_order(index) }
+  }
+
+  // An empty item would belong to no period, so its total would be lost.
+  if items.find_where(item => item.span.is_empty()) is some(index) { fail :empty_item(index) }
+}
+
 // Returns a slot for each two neighboring boundaries.
 internal fn slots<Value: Owned>(items: [Item<Value>], boundaries: [Int]) -> List<Slot>
     fails CutError {
@@ -70,15 +85,7 @@ internal fn slots<Value: Owned>(items: [Item<Value>], boundaries: [Int]) -> List
     }
   }
 
-  if boundaries.is_empty() { fail :no_boundaries }
-  for index in 1..boundaries.size {
-    invariant is_rising(boundaries[..index])
-
-    if boundaries[index] <= boundaries[index - 1] { fail :boundary_out_of_order(index) }
-  }
-
-  // An empty item would belong to no period, so its total would be lost.
-  if items.find_where(item => item.span.is_empty()) is some(index) { fail :empty_item(index) }
+  check_cuts(items, boundaries)
 
   var found = List.filled_by(boundaries.size - 1, at => {
     Slot { span: Span(boundaries[at], boundaries[at + 1]), items: [] }

@@ -10,11 +10,12 @@ part proofs/calendar, proofs/elsewhere, proofs/totals
 import math
 import time
 import ./cutting {
-  Slot, can_cut, check_weights, full_count_leaves_no_gap, is_at_fault, is_cut_of, is_first_missing,
-  is_in_periods, is_period_of, is_rising, keeps_values, measure_coverage, neighbors_are_unknown,
-  overlapping, pieces_are_as_deep, slots, span_of_periods, weighs_periods, weight_covered,
+  Slot, can_cut, check_cuts, check_weights, full_count_leaves_no_gap, is_at_fault, is_cut_of,
+  is_first_missing, is_in_periods, is_period_of, is_rising, keeps_values, measure_coverage,
+  neighbors_are_unknown, overlapping, pieces_are_as_deep, slots, span_of_periods, weighs_periods,
+  weight_covered,
 }
-import ./spans { covers, depth, merged, overlaps }
+import ./spans { covers, depth, gaps_in, merged, overlaps }
 import ./weighting as weightings { weights_add_up }
 
 pub type Span = spans.Span

@@ -1,0 +1,106 @@
+import ./helpers { item, stretch }
+
+const most = Int.max_value()
+const least = Int.min_value()
+
+// Each period's recorded value, estimate and full total.
+fn figures(accrued: Accruals) -> List<(Int?, Int?, Int?)> {
+  List.filled_by(accrued.periods.size, at => {
+    period = accrued.periods[at]
+    (accrued.recorded.periods[at].value, period.estimate, period.full_total)
+  })
+}
+
+fn estimates(accrued: Accruals) -> List<Int?> { accrued.periods.map(period => period.estimate) }
+
+// Each piece's span and amount, and its basis's span, total and covered weight.
+fn working(period: Accrual) -> List<(Span, Int, Span, Int, i128)> {
+  period.pieces.map(piece => {
+    (piece.span, piece.amount, piece.basis.span, piece.basis.total, piece.basis.covered_weight)
+  })
+}
+
+test "the rest of a month is estimated from the last bill, as far as the reach" {
+  (bills, cuts) = ([item(-15, 15, 9000)], [0, 30, 60, 90])
+  accrued = accruals(bills, cuts, look_back: 30, reach: 45)
+  expect accrued.recorded.before == 4500 and accrued.recorded.after == 0
+  expect figures(accrued) == [(4500, 4500, 9000), (none, 9000, 9000), (none, none, none)]
+  expect accrued.periods[0].gaps == [Span(15, 30)] and accrued.periods[2].gaps == [Span(60, 90)]
+  expect working(accrued.periods[0]) == [(Span(15, 30), 4500, Span(-15, 15), 9000, 30)]
+
+  second = accruals(bills, cuts, look_back: 30, reach: 20).periods[1]
+  expect second.gaps == [Span(30, 60)] and second.full_total is none
+  expect working(second) == [(Span(30, 35), 1500, Span(-15, 15), 9000, 30)]
+}
+
+test "each gap has its own basis, in which earlier gaps count for nothing" {
+  (bills, cuts) = ([item(30, 40, 1000), item(10, 20, 3000)], [0, 25, 50])
+  accrued = accruals(bills, cuts, look_back: 90, reach: 90)
+  expect figures(accrued) == [(3000, 1500, none), (1000, 3500, 4500)]
+  expect accrued.periods[0].gaps == [Span(0, 10), Span(20, 25)]
+  expect working(accrued.periods[0]) == [(Span(20, 25), 1500, Span(10, 20), 3000, 10)]
+  expect working(accrued.periods[1])
+    == [(Span(25, 30), 1500, Span(10, 20), 3000, 10), (Span(40, 50), 2000, Span(10, 40), 4000, 20)]
+
+  second = accruals(bills, cuts, look_back: 25, reach: 90).periods[1]
+  expect working(second)[1] == (Span(40, 50), 1667, Span(15, 40), 2500, 15)
+  expect second.full_total == 4167
+}
+
+test "it's the running estimate that's rounded, with halves going away from 0" {
+  expect estimates(accruals([item(0, 3, 100)], [3, 4, 5, 6], 9, 9)) == [33, 34, 33]
+  expect estimates(accruals([item(0, 3, 100)], [4, 6], 9, 9)) == [67]
+  expect estimates(accruals([item(0, 2, -1)], [2, 3, 4, 5], 9, 9)) == [-1, 0, -1]
+}
+
+test "an estimate goes by weight, or by length if its basis weighs nothing" {
+  (in_bill, in_gap, estimate, full_total) =
+    each((10, 15, 15300, 23700), (10, 0, 0, 8400), (0, 15, 10200, 18600))
+  weighting = Weighting([stretch(-17, 14, in_bill), stretch(14, 31, in_gap)])
+  accrued = accruals([item(-17, 14, 18600)], [0, 31], 31, 31, weighting)
+  expect figures(accrued) == [(8400, estimate, full_total)]
+  expect accrued.periods[0].pieces[0].basis.covered_weight == in_bill * 31
+}
+
+test "weights are needed for a piece's gap and basis, and for a bill that the basis cuts" {
+  bills = [item(-40, -20, 600), item(-20, -10, 400)]
+  weighting = Weighting([stretch(-20, 10, 1)])
+  accrued = accruals(bills, [0, 10], 10, 20, weighting)
+  expect estimates(accrued) == [400] and accrued.recorded.before == 1000
+  expect accruals(bills, [0, 10], 11, 20, weighting) fails MissingWeight { position: -40 }
+  expect estimates(accruals(bills, [0, 10], 11, 10, weighting)) == [none]
+
+  with_hole = Weighting([stretch(-20, -5, 1), stretch(0, 10, 1)])
+  expect accruals(bills, [0, 10], 10, 20, with_hole) fails MissingWeight { position: -5 }
+}
+
+test "a refund counts toward a basis, and a later bill changes no earlier period" {
+  (bills, cuts) = ([item(0, 30, 9000), item(10, 30, -3000)], [0, 30, 60])
+  accrued = accruals(bills, cuts, 30, 60)
+  expect figures(accrued) == [(6000, none, 6000), (none, 6000, 6000)]
+  expect accrued.periods[0].gaps.is_empty()
+  expect accruals(bills + [item(60, 90, 7777)], cuts, 30, 60)
+    == Accruals { ..accrued, recorded: Totals { ..accrued.recorded, after: 7777 } }
+
+  billed = accruals(bills + [item(30, 50, 7777)], cuts, 30, 60)
+  expect figures(billed)[1] == (7777, 3092, 10869)
+  expect working(billed.periods[1]) == [(Span(50, 60), 3092, Span(20, 50), 9277, 30)]
+}
+
+test "the largest Int can be estimated, but no more" {
+  bills = [item(0, 1, most)]
+  expect figures(accruals(bills, [0, 1, 2], 5, 5)) == [(most, none, most), (none, most, most)]
+  expect accruals(bills, [0, 2], 5, 5) fails EstimateTooLarge.full_total(0)
+  expect accruals(bills, [2, 3], 5, 5) fails EstimateTooLarge.running_estimate(3)
+  expect accruals(bills, [0, 2], 0, 0) fails TooShort.look_back
+}
+
+test "the lengths and the boundaries can be as large as an Int" {
+  period = accruals([item(-5, 5, 10)], [most - 1, most], most, most).periods[0]
+  expect working(period) == [(Span(most - 1, most), 1, Span(-5, 5), 10, 10)]
+  expect period.estimate == 1
+
+  nothing = accruals([], [least, most], most, most)
+  expect figures(nothing) == [(none, none, none)]
+  expect nothing.periods[0].gaps == [Span(least, most)]
+}

@@ -1,4 +1,4 @@
-import ./helpers { item, stretch }
+import ./helpers { Length, Position, Scene, is_in, item, positions, stretch }
 
 const most = Int.max_value()
 const least = Int.min_value()
@@ -103,4 +103,118 @@ test "the lengths and the boundaries can be as large as an Int" {
   nothing = accruals([], [least, most], most, most)
   expect figures(nothing) == [(none, none, none)]
   expect nothing.periods[0].gaps == [Span(least, most)]
+}
+
+test "one boundary makes no periods, so it needs no weights for a gap that it's in" {
+  expect accruals([item(0, 10, 100)], [15], 9, 9, Weighting([]))
+    == Accruals { recorded: Totals { periods: [], before: 100, after: 0 }, periods: [] }
+}
+
+test "the longest gaps, the heaviest weights and the smallest Int are exact" {
+  heavy = Weighting([], elsewhere: most)
+  accrued = accruals([item(least, -1, least)], [-1, most], most, most, heavy)
+  expect working(accrued.periods[0])
+    == [(Span(-1, most - 1), least, Span(least, -1), least, i128(most) * most)]
+
+  // This running estimate doesn't even fit in an i128.
+  uneven = Weighting([stretch(0, 1, 1)], elsewhere: most)
+  expect accruals(
+    [item(0, 1, each(most, least))],
+    [1, most],
+    1,
+    most,
+    uneven,
+  ) fails EstimateTooLarge(error) and error == :running_estimate(most)
+}
+
+test "faults are reported in order" {
+  (bills, nothing) = ([item(0, 1, most), item(0, 1, 1)], Weighting([]))
+  expect accruals(bills, [], 0, 0, nothing) fails CutError.no_boundaries
+  expect accruals(bills, [2, 0], 0, 0, nothing) fails CutError.boundary_out_of_order(1)
+  expect accruals([item(7, 7, 1)], [0, 2], 0, 0, nothing) fails CutError.empty_item(0)
+  expect accruals(bills, [0, 2], each(0, least), 0, nothing) fails TooShort.look_back
+  expect accruals(bills, [0, 2], 1, each(0, least), nothing) fails TooShort.reach
+  expect accruals(bills, [1, 2], 1, 1, Weighting([stretch(1, 2, 1)])) fails MissingWeight {
+    position: 0,
+  }
+
+  expect accruals(bills, [1, 2], 1, 1) fails TooLarge.before
+}
+
+test "each number that's too large is named, and no other is refused" {
+  bills = [item(0, 1, most), item(1, 2, most)]
+  expect accruals(bills, [0, 1, 2, 3], 2, 1) fails EstimateTooLarge.basis_total(2)
+  expect estimates(accruals(bills, [0, 1, 2], 2, 1)) == [none, none]
+  expect accruals(
+    [item(0, 1, most), item(2, 3, most)],
+    [1, 4],
+    1,
+    1,
+  ) fails EstimateTooLarge.estimate(0)
+
+  // A full total that's unknown can't be too large.
+  expect figures(accruals([item(0, 1, most)], [0, 3], 1, 1)) == [(most, most, none)]
+}
+
+test "the errors say which input or number is at fault" {
+  expect "{TooShort.look_back}" == "the look-back is below 1"
+  expect "{TooShort.reach}" == "the reach is below 1"
+  expect "{EstimateTooLarge.basis_total(2)}"
+    == "the basis total of the gap from 2 doesn't fit in an Int"
+  expect "{EstimateTooLarge.running_estimate(3)}"
+    == "the running estimate at position 3 doesn't fit in an Int"
+  expect "{EstimateTooLarge.estimate(1)}" == "the estimate of period 1 doesn't fit in an Int"
+  expect "{EstimateTooLarge.full_total(1)}" == "the full total of period 1 doesn't fit in an Int"
+}
+
+// A scene's items are shortened, so that they leave several gaps.
+data Account { scene: Scene<i8>, longest: Length, look_back: Length, reach: Length }
+
+fn Account.items(self) -> List<Item<Int>> {
+  @scene.recorded.map(((start, length, value)) => {
+    item(start, start + 1 + length % @longest, Int(value))
+  })
+}
+
+fn Account.accrue(self, items: [Item<Int>], boundaries: [Int]) -> Accruals {
+  accruals(items, boundaries, @look_back, @reach, @scene.weighting())
+}
+
+fn is_billed(position: Int, items: [Item<Int>]) -> Bool {
+  items.any(bill => is_in(position, bill.span))
+}
+
+test "estimates never mix with records" (account: Account) {
+  (items, cuts) = (account.items(), account.scene.boundaries())
+  accrued = account.accrue(items, cuts)
+  expect accrued.recorded == totals(items, cuts, account.scene.weighting())
+  for piece in accrued.periods.flat_map(period => period.pieces) {
+    expect not positions(piece.span).any(position => is_billed(position, items))
+  }
+}
+
+test "estimated days add up to any coarser periods" (account: Account) {
+  days = account.accrue(account.items(), positions(Span(-12, 13))).periods
+  for period in account.accrue(account.items(), account.scene.boundaries()).periods {
+    own = days.filter(day => is_in(day.span.start, period.span))
+    (estimated, full) = (own.filter_map(day => day.estimate), own.filter_map(day => day.full_total))
+    expect period.estimate == if estimated.is_empty() { none } else { some(estimated.sum()) }
+    expect period.full_total == if full.size < own.size { none } else { some(full.sum()) }
+  }
+}
+
+test "an item changes nothing in the periods that end by its start" (
+  account: Account,
+  start: Position,
+  length: Length,
+  value: i8,
+) {
+  (items, cuts) = (account.items(), account.scene.boundaries())
+  without = account.accrue(items, cuts)
+  added = account.accrue(items + [item(start, start + length, Int(value))], cuts)
+  for at, period in without.periods {
+    if period.span.end > start { break }
+    expect added.periods[at] == period
+      and added.recorded.periods[at] == without.recorded.periods[at]
+  }
 }

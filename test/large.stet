@@ -48,6 +48,24 @@ fn run(shape: Str, items: [Item<Int>], boundaries: [Int], weighting: Weighting, 
   Console.print("{shape}: {Clock.monotonic() - started}")
 }
 
+// Each bill lasts 6 and is followed by a gap of 4. It costs 7 for each unit of its weight, so a gap
+// should too, whatever part of the bills its basis holds.
+fn run_accruals(boundaries: [Int], look_back: Int, weighting: Weighting) {
+  shape =
+    "many gaps in {(boundaries.size - 1).with_noun("period", "periods")}, look-back {look_back}"
+  bills = scattered(count, 6).map(bill => {
+    Item { span: bill.span, value: 7 * Int(weighting.weight_of(bill.span)) }
+  })
+
+  started = Clock.monotonic()
+  accrued = recut.accruals(bills, boundaries, look_back, reach: Int.max_value(), weighting)
+  Console.print("{shape}: {Clock.monotonic() - started}")
+  check(accrued.periods.sum(period => period.pieces.size) == count, shape)
+  for period in accrued.periods {
+    check(period.full_total == Int(7 * weighting.weight_of(period.span)), shape)
+  }
+}
+
 fn main() {
   stretches =
     List.filled_by(count, at => { Stretch { span: Span(at * 10, at * 10 + 4), weight: at % 5 } })
@@ -64,6 +82,10 @@ fn main() {
     weighting,
     overlap: count * 9 - 10,
   )
+
+  tens = List.filled_by(count + 1, at => at * 10)
+  for look_back in [3, count * 5 + 3, Int.max_value()] { run_accruals(tens, look_back, weighting) }
+  run_accruals([0, count * 10], count * 5 + 3, weighting)
 
   // These stretches touch, and reach exactly as far as the items do.
   no_elsewhere =

@@ -1,5 +1,6 @@
 // Turns gas bills that run from mid-month to mid-month into a report by calendar month. The bill
-// for mid-February to mid-March is missing, and so is everything after mid-April.
+// for mid-February to mid-March is missing, and so is everything after mid-April, so the report
+// ends with accruals for those days.
 import recut { Item, Stretch, Weighting }
 import time { Date }
 
@@ -54,4 +55,27 @@ fn main() {
   }
 
   Console.print("Later    ${Usd.units(costs.after)}")
+
+  // Up to 31 days of each gap are estimated, from the 31 days before it.
+  Console.print("Accruals")
+  for period in recut.accruals(cost_items, boundaries, look_back: 31, reach: 31, heating).periods {
+    print_accrual(period)
+  }
+}
+
+fn print_accrual(period: recut.Accrual) {
+  estimate = period.estimate else return
+  month = Date.from_day_number(period.span.start).year_month()
+  full_total = period.full_total.map(cents => "${Usd.units(cents)}") else "unknown"
+  Console.print("{month}  ${Usd.units(estimate)} estimated, {full_total} in all")
+  for piece in period.pieces {
+    basis = piece.basis
+    source = "${Usd.units(basis.total)} for {dates(basis.span)}"
+    Console.print("           ${Usd.units(piece.amount)} for {dates(piece.span)}")
+    Console.print("             based on {source}, with a weight of {basis.covered_weight}")
+  }
+}
+
+fn dates(span: recut.Span) -> Text {
+  "{Date.from_day_number(span.start)} to {Date.from_day_number(span.end - 1)}"
 }

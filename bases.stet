@@ -14,13 +14,32 @@ fn measure_bases(
   runs: [Span],
   weighting: Weighting,
 ) -> List<Basis> fails EstimateTooLarge {
+  proved require are_runs_of(runs, items), move_forward(spans)
+  claim if succeeds {
+    result.size == spans.size and every at, span in spans {
+      result[at].exact() == exact_basis(span.start, span.end, items, weighting)
+    }
+  }
+
+  claim if fails EstimateTooLarge(error) {
+    error is :basis_total(end) and any span in spans {
+      span.end == end and not fits(total_in(items, span, weighting))
+    }
+  }
+
   before_starts = totals_before(items, spans.map(span => span.start), weighting)
   before_ends = totals_before(items, spans.map(span => span.end), weighting)
-  lengths = covered_weights(spans, runs, Weighting.even())
+  even = Weighting.even()
+  lengths = covered_weights(spans, runs, even)
   weights = covered_weights(spans, runs, weighting)
 
   var bases = List<Basis>()
   for at, span in spans {
+    invariant bases.size == at and every done, basis in bases {
+      basis.exact() == exact_basis(spans[done].start, spans[done].end, items, weighting)
+    }
+
+    proof runs_cover_as_items_do(runs, items, span.start, span.end, weighting, even)
     total = Int.of(before_ends[at] - before_starts[at]) else fail :basis_total(span.end)
     bases.push(Basis { span, total, covered_length: lengths[at], covered_weight: weights[at] })
   }
@@ -30,12 +49,30 @@ fn measure_bases(
 
 // Returns how much of the items' values falls before each position. The positions are in order.
 fn totals_before(items: [Item<Int>], positions: [Int], weighting: Weighting) -> List<i128> {
+  proved require never_falls(positions), every item in items { item.span.start < item.span.end }
+  claim result.size == positions.size
+  claim every at, sum in result {
+    sum == total_before(items, positions[at], weighting) and is_sum_of(sum, items.size)
+  }
+
   // What falls between each position and the one before it.
   var steps = List.filled(positions.size, i128(0))
-  for item in items { add_to_steps(edit steps, item, positions, weighting) }
+  for index, item in items {
+    invariant steps.size == positions.size and every at, step in steps {
+      step == step_at(at, items[..index], positions, weighting) and is_sum_of(step, 2 * index)
+    }
+
+    add_to_steps(edit steps, item, positions, weighting)
+  }
 
   var sums = List<i128>(), sum: i128 = 0
-  for step in steps {
+  for at, step in steps {
+    invariant sum == if at == 0 { 0 } else { total_before(items, positions[at - 1], weighting) }
+    invariant sums.size == at and every done, each in sums {
+      each == total_before(items, positions[done], weighting) and is_sum_of(each, items.size)
+    }
+
+    proof running_total_is_bounded(items, positions[at], weighting)
     sum += step
     sums.push(sum)
   }
@@ -45,8 +82,26 @@ fn totals_before(items: [Item<Int>], positions: [Int], weighting: Weighting) -> 
 
 // Visits just the positions inside the item, and the first one after it.
 fn add_to_steps(edit steps: List<i128>, item: Item<Int>, positions: [Int], weighting: Weighting) {
+  proved require steps.size == positions.size, never_falls(positions)
+  proved require item.span.start < item.span.end
+  proved require every step in steps { is_sum_of(step, 2 * Size.max_items()) }
+  claim steps.size == positions.size
+  claim every at, step in steps {
+    step == (old steps)[at] + item_step_at(at, item, positions, weighting)
+      and is_sum_of(step - (old steps)[at], 2)
+  }
+
   var added = 0
-  for at in positions.partition_point(position => position <= item.span.start)..positions.size {
+  first = positions.partition_point(position => position <= item.span.start)
+  for at in first..positions.size {
+    invariant added == if at == 0 { 0 } else { rounded_before(item, positions[at - 1], weighting) }
+    invariant steps.size == positions.size
+    invariant every later in at..steps.size { steps[later] == (old steps)[later] }
+    invariant every done in 0..at {
+      steps[done] == (old steps)[done] + item_step_at(done, item, positions, weighting)
+        and is_sum_of(steps[done] - (old steps)[done], 2)
+    }
+
     amount = amount_before(item, positions[at], weighting)
     steps[at] += i128(amount) - added
     added = amount
@@ -56,18 +111,79 @@ fn add_to_steps(edit steps: List<i128>, item: Item<Int>, positions: [Int], weigh
 
 // Returns the weight that the runs cover in each span.
 fn covered_weights(spans: [Span], runs: [Span], weighting: Weighting) -> List<i128> {
+  proved require are_apart(runs), every span in spans { span.start <= span.end }
+  claim result.size == spans.size
+  claim every at, span in spans { result[at] == weight_covered(runs, span, weighting) }
+
   // The weight of the first 0 runs, the first 1, and so on.
   var sums: List<i128> = [0]
-  for at, run in runs { sums.push(sums[at] + weighting.weight_of(run)) }
+  for at, run in runs {
+    invariant sums.size == at + 1
+      and every count, sum in sums { sum == weight_of_first(count, runs, weighting) }
+
+    proof run_adds_its_weight(runs, at, run.end, weighting)
+    sums.push(sums[at] + weighting.weight_of(run))
+  }
 
   spans.map(span => {
+    proof covered_weights_add_up(runs, Int.min_value(), span.start, span.end, weighting)
     covered_before(span.end, runs, sums, weighting)
       - covered_before(span.start, runs, sums, weighting)
   })
 }
 
 fn covered_before(position: Int, runs: [Span], sums: [i128], weighting: Weighting) -> i128 {
+  proved require are_apart(runs), sums.size == runs.size + 1
+  proved require every count, sum in sums { sum == weight_of_first(count, runs, weighting) }
+  claim result == weight_covered(runs, Span(Int.min_value(), position), weighting) and result >= 0
+
   at = runs.partition_point(run => run.end <= position)
+  proof run_adds_its_weight(runs, at, position, weighting)
   run = runs.get(at) else return sums[at]
   sums[at] + weighting.weight_of(Span(run.start, position))
+}
+
+// The claims are written in terms of these definitions.
+
+// A Basis whose numbers have no limits.
+pub spec data ExactBasis {
+  start: Int,
+  end: Int,
+  total: Int,
+  covered_length: Int,
+  covered_weight: Int,
+}
+
+pub spec fn Basis.exact(self) -> ExactBasis {
+  ExactBasis {
+    start: @span.start,
+    end: @span.end,
+    total: @total,
+    covered_length: @covered_length,
+    covered_weight: @covered_weight,
+  }
+}
+
+pub spec fn exact_basis(
+  start: Int,
+  end: Int,
+  items: [Item<Int>],
+  weighting: Weighting,
+) -> ExactBasis {
+  positions = range_list(start, end)
+  ExactBasis {
+    start,
+    end,
+    total: total_before(items, end, weighting) - total_before(items, start, weighting),
+    covered_length: positions.count(position => is_covered(position, items)),
+    covered_weight: positions.sum(position => if is_covered(position, items) {
+      weighting.weight_at(position)
+    } else {
+      0
+    }),
+  }
+}
+
+pub spec fn is_covered(position: Int, items: [Item<Int>]) -> Bool {
+  any item in items { item.span.start <= position < item.span.end }
 }

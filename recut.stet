@@ -5,7 +5,7 @@ pub module
 must only panic explicitly
 
 part totals, averages, labels, accruals, bases, calendar, laws
-part proofs/calendar, proofs/elsewhere, proofs/totals
+part proofs/bases, proofs/calendar, proofs/elsewhere, proofs/totals
 
 import math
 import time
@@ -15,7 +15,7 @@ import ./cutting {
   neighbors_are_unknown, overlapping, pieces_are_as_deep, slots, span_of_periods, weighs_periods,
   weight_covered,
 }
-import ./spans { covers, depth, gaps_in, merged, overlaps }
+import ./spans { are_apart, covers, depth, gaps_in, merged, overlaps }
 import ./weighting as weightings { weights_add_up }
 
 pub type Span = spans.Span

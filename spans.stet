@@ -83,9 +83,21 @@ pub fn first_outside(runs: [Span], start: Int) -> Int {
 // Returns the positions of the span that are in none of the runs, in order.
 pub fn gaps_in(runs: [Span], span: Span) -> List<Span> {
   proved require are_apart(runs)
+  claim are_apart(result)
+  claim every position: Int {
+    covers(result, position) == (span.has(position) and not covers(runs, position))
+  }
 
   var gaps = List<Span>(), start = span.start
-  for at in runs.partition_point(run => run.end <= span.start)..runs.size {
+  first = runs.partition_point(run => run.end <= span.start)
+  for at in first..runs.size {
+    invariant start == if at == first { span.start } else { runs[at - 1].end }
+    invariant start >= span.start and are_apart(gaps) and every gap in gaps { gap.end < start }
+    invariant every position: Int {
+      covers(gaps, position)
+        == (span.has(position) and position < start and not covers(runs, position))
+    }
+
     run = runs[at]
     if run.start >= span.end { break }
     if start < run.start { gaps.push(Span(start, run.start)) }

@@ -56,35 +56,120 @@ pub fn accruals(
   reach: Int,
   weighting: Weighting = Weighting.even(),
 ) -> Accruals fails CutError | TooShort | MissingWeight | TooLarge | EstimateTooLarge {
+  spec terms = Terms { items, look_back, reach, weighting }
+  spec is_valid = can_cut(items, boundaries) and look_back >= 1 and reach >= 1
+  claim never panics
+  claim succeeds
+    == (is_valid
+      and terms.has_weights(boundaries)
+      and totals_fit(items, boundaries, weighting)
+      and terms.estimates_fit(boundaries))
+  claim if fails CutError(error) { is_at_fault(error, items, boundaries) }
+  claim if fails TooShort(error) {
+    can_cut(items, boundaries) and match error {
+      :look_back => look_back < 1
+      :reach => look_back >= 1 and reach < 1
+    }
+  }
+
+  claim if fails MissingWeight(error) {
+    is_valid and terms.is_first_missing(error.position, boundaries)
+  }
+
+  claim if fails TooLarge(error) {
+    is_valid and terms.has_weights(boundaries) and is_too_large(error, items, boundaries, weighting)
+  }
+
+  claim if fails EstimateTooLarge(error) {
+    is_valid
+      and terms.has_weights(boundaries)
+      and totals_fit(items, boundaries, weighting)
+      and terms.is_too_large(error, boundaries)
+  }
+
+  // Estimates never mix with records.
+  claim if succeeds {
+    identical(result.recorded, totals(items, boundaries, weighting))
+  }
+
+  claim if succeeds {
+    result.periods.size == boundaries.size - 1 and every at, period in result.periods {
+      is_accrual_of(period, Span(boundaries[at], boundaries[at + 1]), terms)
+    }
+  }
+
   check_cuts(items, boundaries)
   if look_back < 1 { fail TooShort.look_back }
   if reach < 1 { fail TooShort.reach }
 
   runs = merged(items.map(item => item.span)).runs
-  reached = spans_to_estimate(runs, span_of_periods(boundaries), reach)
+  prove are_runs_of(runs, items)
+  all = span_of_periods(boundaries)
+  reached = spans_to_estimate(runs, all, reach)
+  proof heads_are_reached(reached, runs, all, terms)
   looked_at = reached.map(span => basis_span(span.start, runs[0].start, look_back))
+  proof spans_are_looked_at(looked_at, reached, all, terms)
+  proof first_basis_needs_most(looked_at, reached, boundaries, terms)
   check_weights(weighting, span_to_weigh_with(looked_at, items, boundaries))
+  prove terms.has_weights(boundaries)
 
   recorded = totals(items, boundaries, weighting)
   bases = measure_bases(looked_at, items, runs, weighting)
-  pieces = recorded.periods.map(period => estimate_pieces(period.span, reached, bases, weighting))
+  proof bases_are_covered(bases, looked_at, reached, all, terms)
+
+  // Every running estimate is checked before any period's sums are.
+  var pieces = List<List<EstimatedPiece>>()
+  for at, period in recorded.periods {
+    invariant pieces.size == at
+      and every done, own in pieces { are_pieces_of(own, recorded.periods[done].span, terms) }
+
+    own = estimate_pieces(period.span, reached, bases, weighting)
+    proof cut_gives_pieces(own, period.span, reached, bases, all, terms)
+    pieces.push(own)
+  }
 
   var periods = List<Accrual>()
-  for at, period in recorded.periods { periods.push(accrue(at, period, pieces[at], runs)) }
+  for at, period in recorded.periods {
+    invariant periods.size == at
+      and every done, each in periods { is_accrual_of(each, recorded.periods[done].span, terms) }
 
+    proof pieces_sum_up(pieces[at], runs, period.span, terms)
+    periods.push(accrue(at, period, pieces[at], runs))
+  }
+
+  proof accrued_numbers_fit(periods, boundaries, terms)
   Accruals { recorded, periods }
 }
 
 // Returns a span for each gap that has estimated positions in the periods. It runs from the gap's
 // own start, which may come before the periods, to the last of those positions.
 fn spans_to_estimate(runs: [Span], periods: Span, reach: Int) -> List<Span> {
+  proved require are_apart(runs), reach >= 1
+  claim are_apart(result)
+  claim every span in result { is_head_of_gap(span, runs, periods, reach) }
+  claim reaches_all(result, runs, periods, reach)
+
   earliest = runs.first() else return []
-  gaps_in(runs, Span(earliest.start, periods.end))
-    .map(gap => if gap.length() > reach { Span(gap.start, gap.start + reach) } else { gap })
-    .filter(span => not span.intersection(periods).is_empty())
+  gaps = gaps_in(runs, Span(earliest.start, periods.end))
+  prove every gap in gaps {
+    covers(gaps, gap.start)
+      and covers(gaps, gap.end - 1)
+      and earliest.start < gap.start
+      and not covers(gaps, gap.start - 1)
+      and covers(runs, gap.start - 1)
+  }
+
+  heads =
+    gaps.map(gap => if gap.length() > reach { Span(gap.start, gap.start + reach) } else { gap })
+  prove are_apart(heads)
+  prove reaches_all(heads, runs, periods, reach)
+  heads.filter(span => not span.intersection(periods).is_empty())
 }
 
 fn basis_span(gap_start: Int, earliest: Int, look_back: Int) -> Span {
+  proved require look_back >= 1
+  claim result.start == max(gap_start - look_back, earliest) and result.end == gap_start
+
   all = Span(earliest, gap_start)
   if all.length() > look_back { Span(gap_start - look_back, gap_start) } else { all }
 }
@@ -93,9 +178,24 @@ fn basis_span(gap_start: Int, earliest: Int, look_back: Int) -> Span {
 // touches its gap, and each of those gaps is needed all the way into the periods. No later basis
 // needs an earlier position than the first one does.
 fn span_to_weigh_with(bases: [Span], items: [Item<Int>], boundaries: [Int]) -> Span {
+  proved require boundaries.size > 0, is_rising(boundaries)
+  proved require if bases.first() is some(first) {
+    first.start < first.end < boundaries[boundaries.size - 1]
+      and boundaries.size > 1
+      and not is_covered(first.end, items)
+  }
+
+  claim every position: Int {
+    result.has(position)
+      == (needs_weight(position, items, boundaries)
+        or (bases.size > 0 and is_needed_for(position, bases[0], items, boundaries)))
+  }
+
   for_totals = span_to_weigh(items, boundaries)
   first = bases.first() else return for_totals
   for_basis = span_to_weigh(items, [first.start, first.end])
+  prove for_totals.has(boundaries[0]) and for_totals.has(boundaries[boundaries.size - 1] - 1)
+  prove for_basis.has(first.end - 1) and not for_basis.has(first.end)
   Span(min(for_totals.start, for_basis.start), for_totals.end)
 }
 
@@ -106,35 +206,90 @@ fn estimate_pieces(
   bases: [Basis],
   weighting: Weighting,
 ) -> List<EstimatedPiece> fails EstimateTooLarge {
+  proved require period.start < period.end, are_apart(reached), are_bases_for(bases, reached)
+  claim if succeeds { is_cut_from(result, period, reached, bases, weighting) }
+  claim if fails EstimateTooLarge(error) {
+    error is :running_estimate(end) and any at, span in reached {
+      overlaps(span, period)
+        and end == min(span.end, period.end)
+        and not fits(bases[at].exact().estimate_up_to(end, weighting))
+    }
+  }
+
   var pieces = List<EstimatedPiece>()
-  for at in reached.partition_point(span => span.end <= period.start)..reached.size {
+  from = reached.partition_point(span => span.end <= period.start)
+  for at in from..reached.size {
+    invariant pieces.size == at - from and every done, piece in pieces {
+      is_part_of(piece, period, reached[from + done], bases[from + done], weighting)
+    }
+
     if reached[at].start >= period.end { break }
     (span, basis) = (reached[at].intersection(period), bases[at])
+    proof estimate_moves_away(basis.exact(), span.start, span.end, weighting)
     last = basis.running_estimate(span.end, weighting) else fail :running_estimate(span.end)
     first = basis.running_estimate(span.start, weighting)
       else panic("a running estimate only moves away from 0")
     pieces.push(EstimatedPiece { span, amount: last - first, basis })
   }
 
+  proof neighbors_are_cut(pieces, period, reached, bases, from, weighting)
   pieces
 }
 
 // Returns the estimate from the start of the basis's gap up to the position, or none if it doesn't
 // fit in an Int.
 fn Basis.running_estimate(self, position: Int, weighting: Weighting) -> Int? {
+  proved require @span.end <= position, @covered_length > 0, @covered_weight >= 0
+  spec exact = @exact().estimate_up_to(position, weighting)
+  claim (result is not none) == fits(exact)
+  claim if result is some(amount) { amount == exact }
+
   passed = Span(@span.end, position)
+  proof weight_is_by_position(weighting, passed.start, passed.end)
+  proof weights_add_up(weighting, passed.start, passed.start, passed.end)
   (part, whole) = if @covered_weight == 0 {
     (passed.length(), @covered_length)
   } else {
     (weighting.weight_of(passed), @covered_weight)
   }
 
-  Int.of(try i128(@total).mul_div(part, whole, :half_up))
+  scaled(@total, part, whole)
+}
+
+// Unlike a portion, this can be more than the value. It's none if it doesn't fit in an Int.
+fn scaled(value: Int, part: i128, whole: i128) -> Int? {
+  proved require part >= 0, whole > 0
+  claim (result is not none) == fits(rounded(value, part, whole))
+  claim if result is some(amount) { amount == rounded(value, part, whole) }
+
+  (times, rest) = (part / whole, part % whole)
+  proof rounding_skips_wholes(value, times, rest, whole)
+  multiple = try i128(value).checked_mul(times)
+  Int.of(try multiple.checked_add(portion(value, rest, whole)))
 }
 
 fn accrue(at: Int, period: Period<Int>, take pieces: List<EstimatedPiece>, runs: [Span]) -> Accrual
     fails EstimateTooLarge {
+  proved require are_apart(runs), are_apart(spans_of(pieces))
+  spec amount = (old pieces).sum(piece => piece.amount)
+  spec fills_gaps = are_gaps_of(spans_of(old pieces), runs, period.span)
+  claim if succeeds {
+    result.span == period.span
+      and are_gaps_of(result.gaps, runs, period.span)
+      and result.pieces == old pieces
+      and (result.estimate is none) == ((old pieces).size == 0)
+      and (result.estimate else 0) == amount
+      and (result.full_total is not none) == fills_gaps
+      and if result.full_total is some(total) { total == (period.value else 0) + amount }
+  }
+
+  claim if fails EstimateTooLarge(error) {
+    (error == :estimate(at) and not fits(amount))
+      or (error == :full_total(at) and fills_gaps and not fits((period.value else 0) + amount))
+  }
+
   gaps = gaps_in(runs, period.span)
+  proof same_positions_make_same_runs(spans_of(pieces), gaps)
   sum = Int.of(pieces.sum(piece => i128(piece.amount))) else fail :estimate(at)
   estimate: Int? = if pieces.is_empty() { none } else { sum }
 
@@ -144,4 +299,177 @@ fn accrue(at: Int, period: Period<Int>, take pieces: List<EstimatedPiece>, runs:
   }
 
   Accrual { span: period.span, gaps, pieces, estimate, full_total }
+}
+
+// The claims are written in terms of these definitions.
+
+// All that an estimate depends on. The boundaries aren't among it.
+pub spec data Terms { items: [Item<Int>], look_back: Int, reach: Int, weighting: Weighting }
+
+// Whether the position is in a gap, and within reach of an item's end.
+pub spec fn Terms.is_estimated(self, position: Int) -> Bool {
+  not is_covered(position, @items)
+    and any item in @items { item.span.end <= position < item.span.end + @reach }
+}
+
+// Whether each position of the span is covered or estimated.
+pub spec fn Terms.accounts_for(self, span: Span) -> Bool {
+  every position in span.start..span.end { is_covered(position, @items) or @is_estimated(position) }
+}
+
+// The basis of the gap that the position is in.
+pub spec fn Terms.basis_at(self, position: Int) -> ExactBasis {
+  end = latest_end(position, @items)
+  exact_basis(max(end - @look_back, first_covered(@items)), end, @items, @weighting)
+}
+
+pub spec fn Terms.estimate_at(self, position: Int) -> Int {
+  if not @is_estimated(position) { return 0 }
+  basis = @basis_at(position)
+  basis.estimate_up_to(position + 1, @weighting) - basis.estimate_up_to(position, @weighting)
+}
+
+pub spec fn Terms.estimate_in(self, span: Span) -> Int {
+  range_list(span.start, span.end).sum(position => @estimate_at(position))
+}
+
+pub spec fn Terms.full_total_in(self, span: Span) -> Int {
+  total_in(@items, span, @weighting) + @estimate_in(span)
+}
+
+pub spec fn first_covered(items: [Item<Int>]) -> Int {
+  claim every item in items { result <= item.span.start }
+  claim items.size == 0 or any item in items { result == item.span.start }
+
+  last = items.last() else return Int.max_value()
+  min(first_covered(items[..items.size - 1]), last.span.start)
+}
+
+// The latest end of an item that's over by the position. In a gap, that's where the gap starts.
+pub spec fn latest_end(position: Int, items: [Item<Int>]) -> Int {
+  claim every item in items { item.span.end <= result or item.span.end > position }
+  claim result == Int.min_value()
+    or any item in items { result == item.span.end and result <= position }
+
+  last = items.last() else return Int.min_value()
+  earlier = latest_end(position, items[..items.size - 1])
+  if last.span.end <= position { max(earlier, last.span.end) } else { earlier }
+}
+
+// The running estimate at a position of the basis's gap.
+pub spec fn ExactBasis.estimate_up_to(self, position: Int, weighting: Weighting) -> Int {
+  if @covered_weight == 0 { return rounded(@total, position - @end, @covered_length) }
+  rounded(
+    @total,
+    range_list(@end, position).sum(each => weighting.weight_at(each)),
+    @covered_weight,
+  )
+}
+
+pub spec fn has_right_amount(piece: EstimatedPiece, weighting: Weighting) -> Bool {
+  last = piece.basis.exact().estimate_up_to(piece.span.end, weighting)
+  fits(last)
+    and piece.amount == last - piece.basis.exact().estimate_up_to(piece.span.start, weighting)
+}
+
+pub spec fn spans_of(pieces: [EstimatedPiece]) -> [Span] { pieces.map(piece => piece.span) }
+
+// Whether the pieces are the longest runs of the span's estimated positions, in order, each with
+// its gap's basis and the right amount.
+pub spec fn are_pieces_of(pieces: [EstimatedPiece], span: Span, terms: Terms) -> Bool {
+  opaque
+  are_apart(spans_of(pieces))
+    and (every position: Int {
+      covers(spans_of(pieces), position) == (span.has(position) and terms.is_estimated(position))
+    })
+    and every piece in pieces {
+      has_right_amount(piece, terms.weighting)
+        and every position in piece.span.start..piece.span.end {
+          piece.basis.exact() == terms.basis_at(position)
+        }
+    }
+}
+
+pub spec fn is_accrual_of(accrual: Accrual, span: Span, terms: Terms) -> Bool {
+  opaque
+  accrual.span == span
+    and are_apart(accrual.gaps)
+    and (every position: Int {
+      covers(accrual.gaps, position)
+        == (span.has(position) and not is_covered(position, terms.items))
+    })
+    and are_pieces_of(accrual.pieces, span, terms)
+    and (accrual.estimate is none) == (accrual.pieces.size == 0)
+    and (accrual.estimate else 0) == accrual.pieces.sum(piece => piece.amount)
+    and (accrual.estimate else 0) == terms.estimate_in(span)
+    and (accrual.full_total is not none) == terms.accounts_for(span)
+    and if accrual.full_total is some(total) { total == terms.full_total_in(span) }
+}
+
+// Whether `totals` needs the position's weight, or the estimate of a position in the periods does.
+pub spec fn Terms.needs_weight(self, position: Int, boundaries: [Int]) -> Bool {
+  opaque
+  needs_weight(position, @items, boundaries) or any estimated: Int {
+    is_in_periods(estimated, boundaries)
+      and @is_estimated(estimated)
+      and @rests_on(estimated, position)
+  }
+}
+
+// Whether the estimate of one position needs the weight of another.
+pub spec fn Terms.rests_on(self, estimated: Int, position: Int) -> Bool {
+  basis = @basis_at(estimated)
+  basis.end <= position <= estimated or needs_weight(position, @items, [basis.start, basis.end])
+}
+
+pub spec fn Terms.has_weights(self, boundaries: [Int]) -> Bool {
+  every position: Int {
+    if @needs_weight(position, boundaries) { @weighting.has_weight(position) }
+  }
+}
+
+// Whether this is the lowest position that needs a weight and has none.
+pub spec fn Terms.is_first_missing(self, position: Int, boundaries: [Int]) -> Bool {
+  @needs_weight(position, boundaries)
+    and not @weighting.has_weight(position)
+    and every earlier: Int {
+      if earlier < position and @needs_weight(earlier, boundaries) {
+        @weighting.has_weight(earlier)
+      }
+    }
+}
+
+// A running estimate only moves away from 0, so it fits at a piece's end exactly if it does all
+// along the piece.
+pub spec fn Terms.estimates_fit(self, boundaries: [Int]) -> Bool {
+  (every position: Int {
+    if is_in_periods(position, boundaries) and @is_estimated(position) {
+      basis = @basis_at(position)
+      fits(basis.total) and fits(basis.estimate_up_to(position + 1, @weighting))
+    }
+  })
+    and every at in 0..boundaries.size - 1 {
+      span = Span(boundaries[at], boundaries[at + 1])
+      fits(@estimate_in(span)) and if @accounts_for(span) { fits(@full_total_in(span)) }
+    }
+}
+
+// Whether the number that the error names is needed, and really doesn't fit.
+pub spec fn Terms.is_too_large(self, error: EstimateTooLarge, boundaries: [Int]) -> Bool {
+  match error {
+    :basis_total(start) => any position: Int {
+      is_in_periods(position, boundaries)
+        and @is_estimated(position)
+        and @basis_at(position).end == start
+        and not fits(@basis_at(position).total)
+    }
+    :running_estimate(end) => is_in_periods(end - 1, boundaries)
+      and @is_estimated(end - 1)
+      and not fits(@basis_at(end - 1).estimate_up_to(end, @weighting))
+    :estimate(at) => 0 <= at < boundaries.size - 1
+      and not fits(@estimate_in(Span(boundaries[at], boundaries[at + 1])))
+    :full_total(at) => 0 <= at < boundaries.size - 1
+      and @accounts_for(Span(boundaries[at], boundaries[at + 1]))
+      and not fits(@full_total_in(Span(boundaries[at], boundaries[at + 1])))
+  }
 }

@@ -5,7 +5,7 @@ pub module
 must only panic explicitly
 
 part totals, averages, labels, accruals, bases, calendar, laws
-part proofs/bases, proofs/calendar, proofs/elsewhere, proofs/totals
+part proofs/accruals, proofs/bases, proofs/calendar, proofs/elsewhere, proofs/totals
 
 import math
 import time
@@ -16,7 +16,7 @@ import ./cutting {
   weight_covered,
 }
 import ./spans { are_apart, covers, depth, gaps_in, merged, overlaps }
-import ./weighting as weightings { weights_add_up }
+import ./weighting as weightings { weight_is_by_position, weights_add_up }
 
 pub type Span = spans.Span
 pub type Item<Value: Owned> = cutting.Item<Value>

@@ -1,0 +1,461 @@
+// Lemmas about estimates.
+
+part of recut
+
+// Whether the span starts where a gap does, stays within it and its reach, and ends in the periods.
+spec fn is_head_of_gap(span: Span, runs: [Span], periods: Span, reach: Int) -> Bool {
+  overlaps(span, periods)
+    and span.end <= min(periods.end, span.start + reach)
+    and covers(runs, span.start - 1)
+    and every position in span.start..span.end { not covers(runs, position) }
+}
+
+// Whether the spans hold each position of the periods that's in a gap, and within reach of a run.
+spec fn reaches_all(spans: [Span], runs: [Span], periods: Span, reach: Int) -> Bool {
+  every position in periods.start..periods.end {
+    every covered: Int {
+      if covers(runs, covered) and covered < position <= covered + reach {
+        covers(runs, position) or covers(spans, position)
+      }
+    }
+  }
+}
+
+// Whether the basis, or the part of its gap that's before the periods, needs the position's weight.
+spec fn is_needed_for(position: Int, basis: Span, items: [Item<Int>], boundaries: [Int]) -> Bool {
+  needs_weight(position, items, [basis.start, basis.end])
+    or (boundaries.size > 0 and basis.end <= position < boundaries[0])
+}
+
+spec fn are_bases_for(bases: [Basis], reached: [Span]) -> Bool {
+  bases.size == reached.size and every at, basis in bases {
+    basis.span.end == reached[at].start and basis.covered_length > 0 and basis.covered_weight >= 0
+  }
+}
+
+spec fn is_part_of(
+  piece: EstimatedPiece,
+  period: Span,
+  span: Span,
+  basis: Basis,
+  weighting: Weighting,
+) -> Bool {
+  overlaps(span, period)
+    and piece.span.start == max(span.start, period.start)
+    and piece.span.end == min(span.end, period.end)
+    and piece.basis == basis
+    and has_right_amount(piece, weighting)
+}
+
+// Whether the pieces are the parts of the reached spans that are in the period.
+spec fn is_cut_from(
+  pieces: [EstimatedPiece],
+  period: Span,
+  reached: [Span],
+  bases: [Basis],
+  weighting: Weighting,
+) -> Bool {
+  bases.size == reached.size
+    and are_apart(spans_of(pieces))
+    and (every position: Int {
+      covers(spans_of(pieces), position) == (period.has(position) and covers(reached, position))
+    })
+    and every piece in pieces {
+      any at, span in reached { is_part_of(piece, period, span, bases[at], weighting) }
+    }
+}
+
+proof fn neighbors_are_cut(
+  pieces: [EstimatedPiece],
+  period: Span,
+  reached: [Span],
+  bases: [Basis],
+  from: Int,
+  weighting: Weighting,
+) {
+  spec to = from + pieces.size
+
+  require 0 <= from, to <= reached.size, bases.size == reached.size, are_apart(reached)
+  require every at in 0..from { reached[at].end <= period.start }
+  require to == reached.size or reached[to].start >= period.end
+  require every done, piece in pieces {
+    is_part_of(piece, period, reached[from + done], bases[from + done], weighting)
+  }
+
+  claim is_cut_from(pieces, period, reached, bases, weighting)
+
+  prove every at in from..to {
+    spans_of(pieces)[at - from] == reached[at].intersection(period)
+  }
+}
+
+// The running estimate starts at 0, and only moves the way that its basis's total does.
+proof fn estimate_moves_away(basis: ExactBasis, start: Int, end: Int, weighting: Weighting) {
+  require Int.min_value() <= basis.end <= start <= end <= Int.max_value()
+  require basis.covered_length > 0, basis.covered_weight >= 0
+
+  spec first = basis.estimate_up_to(start, weighting)
+  spec last = basis.estimate_up_to(end, weighting)
+  claim if basis.total >= 0 { 0 <= first <= last } else { last <= first <= 0 }
+
+  if basis.covered_weight == 0 {
+    rounding_keeps_order(basis.total, start - basis.end, end - basis.end, basis.covered_length)
+  } else {
+    weights_add_up(weighting, basis.end, start, end)
+    weight_is_by_position(weighting, basis.end, start)
+    weight_is_by_position(weighting, basis.end, end)
+    spec low = weighting.exact_weight(Span(basis.end, start))
+    spec high = weighting.exact_weight(Span(basis.end, end))
+    rounding_keeps_order(basis.total, low, high, basis.covered_weight)
+  }
+}
+
+proof fn rounding_keeps_order(value: Int, low: Int, high: Int, whole: Int) {
+  require 0 <= low <= high, whole > 0
+
+  spec first = rounded(value, low, whole)
+  spec last = rounded(value, high, whole)
+  claim if value >= 0 { 0 <= first <= last } else { last <= first <= 0 }
+
+  mul_monotonic(low, high, if value >= 0 { value } else { -value })
+}
+
+proof fn rounding_skips_wholes(value: Int, times: Int, rest: Int, whole: Int) {
+  require times >= 0, 0 <= rest < whole
+
+  spec fraction = rounded(value, rest, whole)
+  claim rounded(value, times * whole + rest, whole) == value * times + fraction
+  claim if value >= 0 {
+    value * times >= 0 and fraction >= 0
+  } else {
+    value * times <= 0 and fraction <= 0
+  }
+
+  rounding_is_close(value, rest, whole)
+  only_one_is_nearest(value, times * whole + rest, whole, value * times + fraction)
+}
+
+spec fn are_gaps_of(gaps: [Span], runs: [Span], span: Span) -> Bool {
+  are_apart(gaps) and every position: Int {
+    covers(gaps, position) == (span.has(position) and not covers(runs, position))
+  }
+}
+
+proof fn same_positions_make_same_runs(a: [Span], b: [Span]) {
+  require are_apart(a), are_apart(b)
+
+  claim if every position: Int { covers(a, position) == covers(b, position) } { a == b }
+
+  if every position: Int { covers(a, position) == covers(b, position) } {
+    if a.last() is some(last) { prove covers(a, last.end - 1) and covers(b, last.end - 1) }
+    if b.last() is some(last) { prove covers(b, last.end - 1) and covers(a, last.end - 1) }
+    if a.last() is some(x) and b.last() is some(y) {
+      prove x.end == y.end
+      prove not covers(a, x.start - 1) and not covers(b, y.start - 1)
+      prove x.start == y.start
+      same_positions_make_same_runs(a[..a.size - 1], b[..b.size - 1])
+      prove every position: Int {
+        covers(a[..a.size - 1], position) == (covers(a, position) and position < x.start)
+          and covers(b[..b.size - 1], position) == (covers(b, position) and position < x.start)
+      }
+    }
+  }
+}
+
+// Whether the spans hold the periods' estimated positions, each from the start of its gap.
+spec fn are_reached(reached: [Span], periods: Span, terms: Terms) -> Bool {
+  opaque
+  are_apart(reached)
+    and (every position in periods.start..periods.end {
+      covers(reached, position) == terms.is_estimated(position)
+    })
+    and every span in reached {
+      overlaps(span, periods)
+        and is_covered(span.start - 1, terms.items)
+        and every position in span.start..span.end {
+          terms.is_estimated(position) and latest_end(position, terms.items) == span.start
+        }
+    }
+}
+
+proof fn heads_are_reached(reached: [Span], runs: [Span], periods: Span, terms: Terms) {
+  require are_runs_of(runs, terms.items), are_apart(reached)
+  require every span in reached { is_head_of_gap(span, runs, periods, terms.reach) }
+  require reaches_all(reached, runs, periods, terms.reach)
+
+  claim are_reached(reached, periods, terms)
+  claim reached.size == 0 or (runs.size > 0 and runs[0].start == first_covered(terms.items))
+
+  prove every item in terms.items {
+    covers(runs, item.span.start) and covers(runs, item.span.end - 1)
+  }
+
+  prove every span in reached {
+    is_covered(span.start - 1, terms.items) and not is_covered(span.start, terms.items)
+  }
+
+  prove every span in reached {
+    every position in span.start..span.end {
+      terms.is_estimated(position) and latest_end(position, terms.items) == span.start
+    }
+  }
+
+  if runs.size > 0 { prove is_covered(runs[0].start, terms.items) }
+}
+
+spec fn are_looked_at(looked_at: [Span], reached: [Span], terms: Terms) -> Bool {
+  looked_at.size == reached.size and every at, span in looked_at {
+    span.start == max(reached[at].start - terms.look_back, first_covered(terms.items))
+      and span.end == reached[at].start
+  }
+}
+
+proof fn spans_are_looked_at(looked_at: [Span], reached: [Span], periods: Span, terms: Terms) {
+  require terms.look_back >= 1
+  require are_reached(reached, periods, terms), are_looked_at(looked_at, reached, terms)
+
+  claim move_forward(looked_at)
+  claim if looked_at.first() is some(first) {
+    periods.start < periods.end
+      and first.end < periods.end
+      and not is_covered(first.end, terms.items)
+  }
+
+  // A basis total that's too large belongs to a position that's estimated.
+  claim every span in looked_at {
+    position = max(span.end, periods.start)
+    periods.has(position)
+      and terms.is_estimated(position)
+      and terms.basis_at(position)
+        == exact_basis(span.start, span.end, terms.items, terms.weighting)
+  }
+}
+
+proof fn first_basis_needs_most(
+  looked_at: [Span],
+  reached: [Span],
+  boundaries: [Int],
+  terms: Terms,
+) {
+  require boundaries.size > 0, terms.look_back >= 1, can_be_passed(terms.items, boundaries)
+
+  spec periods = Span(boundaries[0], boundaries[boundaries.size - 1])
+
+  require are_reached(reached, periods, terms), are_looked_at(looked_at, reached, terms)
+
+  claim every position: Int {
+    terms.needs_weight(position, boundaries)
+      == (needs_weight(position, terms.items, boundaries)
+        or (looked_at.size > 0 and is_needed_for(position, looked_at[0], terms.items, boundaries)))
+  }
+
+  spans_are_looked_at(looked_at, reached, periods, terms)
+  prove every position: Int {
+    every estimated in periods.start..periods.end {
+      if terms.is_estimated(estimated) and terms.rests_on(estimated, position) {
+        is_in_periods(position, boundaries)
+          or (looked_at.size > 0 and is_needed_for(position, looked_at[0], terms.items, boundaries))
+      }
+    }
+  } by {
+    prove covers(reached, estimated)
+    prove looked_at[0].start <= terms.basis_at(estimated).start
+    prove looked_at[0].end <= terms.basis_at(estimated).end <= estimated
+    prove terms.basis_at(estimated).start < terms.basis_at(estimated).end
+    prove not is_covered(terms.basis_at(estimated).end, terms.items)
+  }
+
+  if looked_at.first() is some(first) {
+    spec estimated = max(first.end, periods.start)
+    prove is_in_periods(estimated, boundaries) and terms.is_estimated(estimated)
+    prove every position: Int {
+      if is_needed_for(position, first, terms.items, boundaries) {
+        terms.rests_on(estimated, position)
+      }
+    }
+  }
+}
+
+// Whether each basis is that of all the positions of its reached span.
+spec fn are_measured(bases: [Basis], reached: [Span], terms: Terms) -> Bool {
+  bases.size == reached.size and every at, span in reached {
+    every position in span.start..span.end { bases[at].exact() == terms.basis_at(position) }
+  }
+}
+
+proof fn bases_are_covered(
+  bases: [Basis],
+  looked_at: [Span],
+  reached: [Span],
+  periods: Span,
+  terms: Terms,
+) {
+  require terms.look_back >= 1, bases.size == looked_at.size
+  require every item in terms.items { item.span.start < item.span.end }
+  require are_reached(reached, periods, terms), are_looked_at(looked_at, reached, terms)
+  require every at, span in looked_at {
+    bases[at].exact() == exact_basis(span.start, span.end, terms.items, terms.weighting)
+  }
+
+  claim are_bases_for(bases, reached) and are_measured(bases, reached, terms)
+
+  prove every at in 0..bases.size {
+    bases[at].covered_length > 0 and bases[at].covered_weight >= 0
+  } by {
+    prove terms.is_estimated(reached[at].start)
+    basis_is_covered(reached[at].start, terms)
+  }
+}
+
+// An estimated position's basis ends with a covered position, so nothing is divided by 0.
+proof fn basis_is_covered(position: Int, terms: Terms) {
+  require terms.is_estimated(position), terms.look_back >= 1
+  require every item in terms.items { item.span.start < item.span.end }
+
+  spec basis = terms.basis_at(position)
+  claim Int.min_value() <= basis.start < basis.end <= position
+  claim basis.covered_length > 0 and basis.covered_weight >= 0
+
+  prove is_covered(basis.end - 1, terms.items)
+  prove every each in basis.start..basis.end { terms.weighting.weight_at(each) >= 0 } by {
+    weights_add_up(terms.weighting, each, each, each + 1)
+  }
+}
+
+proof fn cut_gives_pieces(
+  pieces: [EstimatedPiece],
+  period: Span,
+  reached: [Span],
+  bases: [Basis],
+  periods: Span,
+  terms: Terms,
+) {
+  require periods.start <= period.start, period.end <= periods.end
+  require are_reached(reached, periods, terms), are_measured(bases, reached, terms)
+  require is_cut_from(pieces, period, reached, bases, terms.weighting)
+
+  claim are_pieces_of(pieces, period, terms)
+}
+
+proof fn pieces_sum_up(pieces: [EstimatedPiece], runs: [Span], span: Span, terms: Terms) {
+  require span.start <= span.end, are_pieces_of(pieces, span, terms), are_runs_of(runs, terms.items)
+
+  claim are_apart(spans_of(pieces))
+  claim pieces.sum(piece => piece.amount) == terms.estimate_in(span)
+  claim are_gaps_of(spans_of(pieces), runs, span) == terms.accounts_for(span)
+
+  pieces_make_the_estimate(pieces, span, terms)
+}
+
+proof fn pieces_make_the_estimate(pieces: [EstimatedPiece], span: Span, terms: Terms) {
+  require span.start <= span.end, are_pieces_of(pieces, span, terms)
+  decreases pieces.size
+
+  claim pieces.sum(piece => piece.amount) == terms.estimate_in(span)
+
+  if pieces.last() is some(last) {
+    earlier = pieces[..pieces.size - 1]
+    prove spans_of(pieces)[pieces.size - 1] == last.span
+    prove covers(spans_of(pieces), last.span.start) and covers(spans_of(pieces), last.span.end - 1)
+    prove spans_of(earlier) == spans_of(pieces)[..pieces.size - 1]
+    prove every position: Int {
+      covers(spans_of(earlier), position)
+        == (covers(spans_of(pieces), position) and position < last.span.start)
+    }
+
+    pieces_make_the_estimate(earlier, Span(span.start, last.span.start), terms)
+    prove every position in last.span.start..last.span.end { covers(spans_of(pieces), position) }
+    differences_add_up(last.basis.exact(), last.span.start, last.span.end, terms)
+    prove every position in last.span.end..span.end { not covers(spans_of(pieces), position) }
+    estimates_add_up(span.start, last.span.start, last.span.end, terms)
+    estimates_add_up(span.start, last.span.end, span.end, terms)
+  } else {
+    estimates_add_up(span.start, span.start, span.end, terms)
+  }
+}
+
+proof fn estimates_add_up(start: Int, middle: Int, end: Int, terms: Terms) {
+  require Int.min_value() <= start <= middle <= end <= Int.max_value()
+  decreases end - middle
+
+  claim terms.estimate_in(Span(start, end))
+    == terms.estimate_in(Span(start, middle)) + terms.estimate_in(Span(middle, end))
+  claim if every position in middle..end { not terms.is_estimated(position) } {
+    terms.estimate_in(Span(middle, end)) == 0
+  }
+
+  if middle < end { estimates_add_up(start, middle, end - 1, terms) }
+}
+
+proof fn differences_add_up(basis: ExactBasis, start: Int, end: Int, terms: Terms) {
+  require Int.min_value() <= start <= end <= Int.max_value()
+  require every position in start..end {
+    terms.is_estimated(position) and terms.basis_at(position) == basis
+  }
+
+  decreases end - start
+
+  claim terms.estimate_in(Span(start, end))
+    == basis.estimate_up_to(end, terms.weighting) - basis.estimate_up_to(start, terms.weighting)
+
+  if start < end { differences_add_up(basis, start, end - 1, terms) }
+}
+
+proof fn accrued_numbers_fit(periods: [Accrual], boundaries: [Int], terms: Terms) {
+  require can_be_passed(terms.items, boundaries),
+    can_cut(terms.items, boundaries),
+    terms.look_back >= 1
+  require periods.size == boundaries.size - 1
+  require every at, period in periods {
+    is_accrual_of(period, Span(boundaries[at], boundaries[at + 1]), terms)
+  }
+
+  claim terms.estimates_fit(boundaries)
+
+  prove every position: Int {
+    if is_in_periods(position, boundaries) and terms.is_estimated(position) {
+      basis = terms.basis_at(position)
+      fits(basis.total) and fits(basis.estimate_up_to(position + 1, terms.weighting))
+    }
+  } by {
+    spec at = period_at(position, boundaries)
+    position_fits(position, periods[at].pieces, periods[at].span, terms)
+  }
+
+  prove every at in 0..boundaries.size - 1 {
+    span = Span(boundaries[at], boundaries[at + 1])
+    fits(terms.estimate_in(span))
+      and if terms.accounts_for(span) { fits(terms.full_total_in(span)) }
+  } by {
+    prove is_accrual_of(periods[at], Span(boundaries[at], boundaries[at + 1]), terms)
+  }
+}
+
+// The index of the period that the position is in.
+spec fn period_at(position: Int, boundaries: [Int]) -> Int {
+  claim if is_in_periods(position, boundaries) {
+    0 <= result < boundaries.size - 1 and boundaries[result] <= position < boundaries[result + 1]
+  }
+
+  if boundaries.size <= 2 or boundaries[boundaries.size - 2] <= position {
+    return boundaries.size - 2
+  }
+
+  period_at(position, boundaries[..boundaries.size - 1])
+}
+
+proof fn position_fits(position: Int, pieces: [EstimatedPiece], span: Span, terms: Terms) {
+  require span.start <= position < span.end,
+    terms.is_estimated(position),
+    are_pieces_of(pieces, span, terms)
+  require terms.look_back >= 1, every item in terms.items { item.span.start < item.span.end }
+
+  spec basis = terms.basis_at(position)
+  claim fits(basis.total) and fits(basis.estimate_up_to(position + 1, terms.weighting))
+
+  prove covers(spans_of(pieces), position)
+  basis_is_covered(position, terms)
+  if pieces.first_where(piece => piece.span.start <= position < piece.span.end) is some(piece) {
+    estimate_moves_away(basis, position + 1, piece.span.end, terms.weighting)
+  }
+}

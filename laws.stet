@@ -1,4 +1,4 @@
-// Rules that follow from the claims of `totals`, `averages` and `labels`. Nothing here is compiled.
+// Rules that follow from the claims of the four calls. Nothing here is compiled.
 
 part of recut
 
@@ -229,9 +229,80 @@ pub proof fn elsewhere_changes_no_answer(
   labels_agree(names, boundaries, bare, filled)
 }
 
+// No estimated position is covered, each is within reach of an item that ended before it, and an
+// estimate never has the opposite sign to its basis's total.
+pub proof fn estimates_stay_in_gaps(
+  items: [Item<Int>],
+  boundaries: [Int],
+  look_back: Int,
+  reach: Int,
+  weighting: Weighting,
+) {
+  require can_be_passed(items, boundaries), fits(look_back), fits(reach)
+
+  claim if accruals(items, boundaries, look_back, reach, weighting) returns accrued {
+    every period in accrued.periods {
+      every piece in period.pieces { is_harmless(piece, items, reach) }
+    }
+  }
+
+  if accruals(items, boundaries, look_back, reach, weighting) returns accrued {
+    spec terms = Terms { items, look_back, reach, weighting }
+    prove every period in accrued.periods {
+      every at, piece in period.pieces { is_harmless(piece, items, reach) }
+    } by {
+      piece_is_harmless(at, period.pieces, period.span, terms)
+    }
+  }
+}
+
+// If the coarse period at `at` has the same ends as the fine periods in from..to, then their
+// estimates add up to its estimate, and it has none exactly when they all have none.
+pub proof fn fine_estimates_add_up_to_coarse(
+  items: [Item<Int>],
+  look_back: Int,
+  reach: Int,
+  weighting: Weighting,
+  coarse: [Int],
+  fine: [Int],
+  at: Int,
+  from: Int,
+  to: Int,
+) {
+  require 0 <= at < coarse.size - 1, 0 <= from <= to < fine.size
+  require coarse[at] == fine[from], coarse[at + 1] == fine[to]
+  require can_be_passed(items, coarse), can_be_passed(items, fine), fits(look_back), fits(reach)
+
+  claim if accruals(items, coarse, look_back, reach, weighting) returns large
+      and accruals(items, fine, look_back, reach, weighting) returns small {
+    (large.periods[at].estimate else 0)
+        == small.periods[from..to].sum(period => period.estimate else 0)
+      and (large.periods[at].estimate is none)
+        == every period in small.periods[from..to] { period.estimate is none }
+  }
+
+  spec terms = Terms { items, look_back, reach, weighting }
+  if accruals(items, coarse, look_back, reach, weighting) returns large {
+    neighbors_are_estimated(large.periods, coarse, at, at + 1, terms)
+  }
+
+  if accruals(items, fine, look_back, reach, weighting) returns small {
+    neighbors_are_estimated(small.periods, fine, from, to, terms)
+  }
+}
+
 // What the item at this index has among the pieces, which is 0 if none of them is from it.
 pub spec fn amount_from(index: Int, pieces: [Piece<Int>]) -> Int {
   pieces.sum(piece => if piece.item == index { piece.value } else { 0 })
+}
+
+pub spec fn is_harmless(piece: EstimatedPiece, items: [Item<Int>], reach: Int) -> Bool {
+  (every item in items { not overlaps(item.span, piece.span) })
+    and (any item in items {
+      item.span.end <= piece.span.start and piece.span.end <= item.span.end + reach
+    })
+    and (piece.amount <= 0 or piece.basis.total > 0)
+    and (piece.amount >= 0 or piece.basis.total < 0)
 }
 
 // True of any lists that a program can hold. A lemma's have no limits, and an importer's release

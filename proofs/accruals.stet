@@ -96,7 +96,8 @@ proof fn estimate_moves_away(basis: ExactBasis, start: Int, end: Int, weighting:
 
   spec first = basis.estimate_up_to(start, weighting)
   spec last = basis.estimate_up_to(end, weighting)
-  claim if basis.total >= 0 { 0 <= first <= last } else { last <= first <= 0 }
+  claim if basis.total >= 0 { 0 <= first <= last }
+  claim if basis.total <= 0 { last <= first <= 0 }
 
   if basis.covered_weight == 0 {
     rounding_keeps_order(basis.total, start - basis.end, end - basis.end, basis.covered_length)
@@ -115,7 +116,8 @@ proof fn rounding_keeps_order(value: Int, low: Int, high: Int, whole: Int) {
 
   spec first = rounded(value, low, whole)
   spec last = rounded(value, high, whole)
-  claim if value >= 0 { 0 <= first <= last } else { last <= first <= 0 }
+  claim if value >= 0 { 0 <= first <= last }
+  claim if value <= 0 { last <= first <= 0 }
 
   mul_monotonic(low, high, if value >= 0 { value } else { -value })
 }
@@ -457,5 +459,65 @@ proof fn position_fits(position: Int, pieces: [EstimatedPiece], span: Span, term
   basis_is_covered(position, terms)
   if pieces.first_where(piece => piece.span.start <= position < piece.span.end) is some(piece) {
     estimate_moves_away(basis, position + 1, piece.span.end, terms.weighting)
+  }
+}
+
+proof fn piece_is_harmless(at: Int, pieces: [EstimatedPiece], span: Span, terms: Terms) {
+  require 0 <= at < pieces.size, are_pieces_of(pieces, span, terms)
+  require terms.look_back >= 1, every item in terms.items { item.span.start < item.span.end }
+
+  claim is_harmless(pieces[at], terms.items, terms.reach)
+
+  piece = pieces[at]
+  prove spans_of(pieces)[at] == piece.span
+  prove every position in piece.span.start..piece.span.end {
+    covers(spans_of(pieces), position) and terms.is_estimated(position)
+  }
+
+  prove every item in terms.items { not overlaps(item.span, piece.span) } by {
+    prove if overlaps(item.span, piece.span) {
+      terms.is_estimated(max(item.span.start, piece.span.start))
+    }
+  }
+
+  prove terms.is_estimated(piece.span.end - 1)
+    and piece.basis.exact() == terms.basis_at(piece.span.end - 1)
+  basis_is_covered(piece.span.start, terms)
+  estimate_moves_away(piece.basis.exact(), piece.span.start, piece.span.end, terms.weighting)
+}
+
+proof fn neighbors_are_estimated(
+  periods: [Accrual],
+  boundaries: [Int],
+  from: Int,
+  to: Int,
+  terms: Terms,
+) {
+  require 0 <= from <= to <= periods.size, periods.size == boundaries.size - 1
+  require can_be_passed(terms.items, boundaries), is_rising(boundaries)
+  require every at, period in periods {
+    is_accrual_of(period, Span(boundaries[at], boundaries[at + 1]), terms)
+  }
+
+  claim periods[from..to].sum(period => period.estimate else 0)
+    == terms.estimate_in(Span(boundaries[from], boundaries[to]))
+  claim (every at in from..to { periods[at].estimate is none })
+    == every position in boundaries[from]..boundaries[to] { not terms.is_estimated(position) }
+
+  if from < to {
+    neighbors_are_estimated(periods, boundaries, from, to - 1, terms)
+    estimates_add_up(boundaries[from], boundaries[to - 1], boundaries[to], terms)
+    no_estimate_means_none_is_due(periods[to - 1], Span(boundaries[to - 1], boundaries[to]), terms)
+  }
+}
+
+proof fn no_estimate_means_none_is_due(period: Accrual, span: Span, terms: Terms) {
+  require is_accrual_of(period, span, terms)
+
+  claim (period.estimate is none)
+    == every position in span.start..span.end { not terms.is_estimated(position) }
+
+  if spans_of(period.pieces).first() is some(first) {
+    prove covers(spans_of(period.pieces), first.start)
   }
 }

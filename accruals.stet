@@ -92,6 +92,8 @@ pub fn accruals(
     identical(result.recorded, totals(items, boundaries, weighting))
   }
 
+  // A proof can't tell that a second call of `totals` returns, so this restates what it gives.
+  claim if succeeds { are_totals_of(result.recorded, items, boundaries, weighting) }
   claim if succeeds {
     result.periods.size == boundaries.size - 1 and every at, period in result.periods {
       is_accrual_of(period, Span(boundaries[at], boundaries[at + 1]), terms)
@@ -373,6 +375,19 @@ pub spec fn has_right_amount(piece: EstimatedPiece, weighting: Weighting) -> Boo
 }
 
 pub spec fn spans_of(pieces: [EstimatedPiece]) -> [Span] { pieces.map(piece => piece.span) }
+
+pub spec fn are_totals_of(
+  spread: Totals,
+  items: [Item<Int>],
+  boundaries: [Int],
+  weighting: Weighting,
+) -> Bool {
+  is_cut_of(spread.periods, items, boundaries, weighting)
+    and (every period in spread.periods { has_right_total(period, items, weighting) })
+    and spread.before == total_before(items, boundaries[0], weighting)
+    and spread.before + spread.periods.sum(period => period.value else 0) + spread.after
+      == items.sum(item => item.value)
+}
 
 // Whether the pieces are the longest runs of the span's estimated positions, in order, each with
 // its gap's basis and the right amount.

@@ -291,6 +291,72 @@ pub proof fn fine_estimates_add_up_to_coarse(
   }
 }
 
+// Adding an item that starts at or after a period's end changes nothing in that period, whether
+// recorded or estimated.
+pub proof fn later_item_changes_nothing(
+  items: [Item<Int>],
+  more: [Item<Int>],
+  boundaries: [Int],
+  look_back: Int,
+  reach: Int,
+  weighting: Weighting,
+  at: Int,
+) {
+  require 0 <= at < boundaries.size - 1, adds_one_from(boundaries[at + 1], items, more)
+  require can_be_passed(more, boundaries), fits(look_back), fits(reach)
+
+  claim if accruals(items, boundaries, look_back, reach, weighting) returns first
+      and accruals(more, boundaries, look_back, reach, weighting) returns second {
+    identical(first.recorded.periods[at], second.recorded.periods[at])
+      and identical(first.periods[at], second.periods[at])
+  }
+
+  if accruals(items, boundaries, look_back, reach, weighting) returns first
+      and accruals(more, boundaries, look_back, reach, weighting) returns second {
+    spec span = Span(boundaries[at], boundaries[at + 1])
+    spec terms = Terms { items, look_back, reach, weighting }
+    spec other = Terms { ..terms, items: more }
+    records_ignore_later_item(
+      first.recorded.periods[at],
+      second.recorded.periods[at],
+      items,
+      more,
+      weighting,
+    )
+    prove every position in span.start..span.end { agree_at(position, terms, other) } by {
+      position_ignores_later_item(position, span.end, terms, more)
+    }
+
+    accruals_agree(first.periods[at], second.periods[at], span, terms, other)
+  }
+}
+
+// As with the other calls, if `accruals` succeeds with a weighting that has no `elsewhere`, it
+// succeeds with any `elsewhere`, and gives the very same result.
+pub proof fn elsewhere_changes_no_accrual(
+  items: [Item<Int>],
+  boundaries: [Int],
+  look_back: Int,
+  reach: Int,
+  stretches: [Stretch],
+  elsewhere: Int,
+  bare: Weighting,
+  filled: Weighting,
+) {
+  require can_be_passed(items, boundaries), fits(look_back), fits(reach)
+  require stretches.size <= Size.max_items(), fits(elsewhere)
+  require Weighting(stretches) returns without and identical(without, bare)
+  require Weighting(stretches, elsewhere) returns given and identical(given, filled)
+
+  claim if accruals(items, boundaries, look_back, reach, bare) returns answer {
+    identical(accruals(items, boundaries, look_back, reach, filled), answer)
+  }
+
+  prove keeps_weights(filled, bare)
+
+  accruals_agree_elsewhere(items, boundaries, look_back, reach, bare, filled)
+}
+
 // What the item at this index has among the pieces, which is 0 if none of them is from it.
 pub spec fn amount_from(index: Int, pieces: [Piece<Int>]) -> Int {
   pieces.sum(piece => if piece.item == index { piece.value } else { 0 })
@@ -303,6 +369,13 @@ pub spec fn is_harmless(piece: EstimatedPiece, items: [Item<Int>], reach: Int) -
     })
     and (piece.amount <= 0 or piece.basis.total > 0)
     and (piece.amount >= 0 or piece.basis.total < 0)
+}
+
+// Whether `more` is the items, followed by one that starts at or after the position.
+pub spec fn adds_one_from(position: Int, items: [Item<Int>], more: [Item<Int>]) -> Bool {
+  more.size == items.size + 1
+    and more[..items.size] == items
+    and more[items.size].span.start >= position
 }
 
 // True of any lists that a program can hold. A lemma's have no limits, and an importer's release

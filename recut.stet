@@ -5,7 +5,12 @@ pub module
 must only panic explicitly
 
 part totals, averages, labels, accruals, bases, calendar, laws
-part proofs/accruals, proofs/bases, proofs/calendar, proofs/elsewhere, proofs/totals
+part proofs/accruals
+part proofs/agreement
+part proofs/bases
+part proofs/calendar
+part proofs/elsewhere
+part proofs/totals
 
 import math
 import time

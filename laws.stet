@@ -256,6 +256,24 @@ pub proof fn estimates_stay_in_gaps(
   }
 }
 
+// A basis has the total and the coverage that `totals` gives a period with the same span.
+pub proof fn basis_matches_period(period: Period<Int>, items: [Item<Int>], weighting: Weighting) {
+  require period.span.start < period.span.end, is_period_of(period, items, period.span, weighting)
+  require has_right_total(period, items, weighting)
+
+  spec basis = exact_basis(period.span.start, period.span.end, items, weighting)
+  claim basis.total == (period.value else 0)
+  claim basis.covered_length == period.coverage.covered_length
+  claim basis.covered_weight == period.coverage.covered_weight
+
+  spec parts = period.pieces.map(piece => piece.span)
+  prove every position in period.span.start..period.span.end {
+    covers(parts, position) == is_covered(position, items)
+  } by {
+    pieces_are_as_deep(period.pieces, items, items.size, period.span, weighting, position)
+  }
+}
+
 // If the coarse period at `at` has the same ends as the fine periods in from..to, then their
 // estimates add up to its estimate, and it has none exactly when they all have none.
 pub proof fn fine_estimates_add_up_to_coarse(

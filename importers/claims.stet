@@ -1,5 +1,6 @@
 // Has claims that rest on the package's, so its release has to prove those again. It relies on each
-// public function, and on the laws about fine and coarse periods, `elsewhere` and overlaps.
+// public function, and on the laws about fine and coarse periods, `elsewhere`, overlaps and
+// estimates.
 import recut { Item, Period, Span, Stretch, Weighting }
 import time
 
@@ -108,6 +109,57 @@ fn days_billed_twice(bills: [Item<Int>], month: Span, weighting: Weighting) -> i
   period.coverage.overlapped_length
 }
 
+fn accrued_in_halves(
+  bills: [Item<Int>],
+  weighting: Weighting,
+  coarse: [Int],
+  fine: [Int],
+) -> (recut.Accruals, recut.Accruals) {
+  require coarse.size == 2, fine.size == 3, coarse[0] == fine[0], coarse[1] == fine[2]
+  claim never panics
+  claim if succeeds {
+    (large, small) = result
+    (large.periods[0].estimate else 0) == small.periods[0..2].sum(period => period.estimate else 0)
+      and every piece in large.periods[0].pieces { recut.is_harmless(piece, bills, 45) }
+  }
+
+  proof {
+    recut.fine_estimates_add_up_to_coarse(bills, 30, 45, weighting, coarse, fine, 0, 0, 2)
+    recut.estimates_stay_in_gaps(bills, coarse, 30, 45, weighting)
+  }
+
+  (recut.accruals(bills, coarse, 30, 45, weighting), recut.accruals(bills, fine, 30, 45, weighting))
+}
+
+// The month's accrual with and without the last bill, which comes after the month.
+fn before_and_after_last_bill(
+  bills: [Item<Int>],
+  cuts: [Int],
+  weighting: Weighting,
+) -> (recut.Accrual, recut.Accrual) {
+  require bills.size > 0, cuts.size == 2, bills[bills.size - 1].span.start >= cuts[1]
+  claim if succeeds { identical(result.0, result.1) }
+
+  earlier = bills[..bills.size - 1]
+  proof recut.later_item_changes_nothing(earlier, bills, cuts, 30, 45, weighting, 0)
+  (
+    recut.accruals(earlier, cuts, 30, 45, weighting).periods[0],
+    recut.accruals(bills, cuts, 30, 45, weighting).periods[0],
+  )
+}
+
+fn accrued_with_and_without_elsewhere(
+  bills: [Item<Int>],
+  cuts: [Int],
+  stretches: [Stretch],
+) -> (recut.Accruals, recut.Accruals) {
+  claim if succeeds { identical(result.0, result.1) }
+
+  (bare, filled) = (Weighting(stretches), Weighting(stretches, elsewhere: 5))
+  proof recut.elsewhere_changes_no_accrual(bills, cuts, 30, 45, stretches, 5, bare, filled)
+  (recut.accruals(bills, cuts, 30, 45, bare), recut.accruals(bills, cuts, 30, 45, filled))
+}
+
 fn main() {
   date = time.Date { year: 2027, month: 1, day: 15 }
   (span, cuts) = (day(date), month_of(date))
@@ -116,6 +168,9 @@ fn main() {
   _ = in_halves([Item { span, value: 100 }], weighting, [0, 30], [0, 15, 30])
   _ = with_and_without_elsewhere([], [0, 30], [Stretch { span: Span(0, 30), weight: 2 }])
   _ = days_billed_twice([Item { span, value: 100 }], span, weighting)
+  _ = accrued_in_halves([Item { span: Span(0, 9), value: 100 }], weighting, [0, 30], [0, 15, 30])
+  _ = before_and_after_last_bill([Item { span, value: 100 }], [0, 30], weighting)
+  _ = accrued_with_and_without_elsewhere([], [0, 30], [Stretch { span: Span(0, 30), weight: 2 }])
   _ = temperatures([Item { span, value: 2.5 }], cuts)
   _ = tariffs([Item { span, value: Tariff.day }], cuts, weighting)
 }

@@ -105,7 +105,6 @@ pub fn accruals(
   if reach < 1 { fail TooShort.reach }
 
   runs = merged(items.map(item => item.span)).runs
-  prove are_runs_of(runs, items)
   all = span_of_periods(boundaries)
   reached = spans_to_estimate(runs, all, reach)
   proof heads_are_reached(reached, runs, all, terms)

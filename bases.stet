@@ -68,9 +68,6 @@ fn totals_before(items: [Item<Int>], positions: [Int], weighting: Weighting) -> 
   var sums = List<i128>(), sum: i128 = 0
   for at, step in steps {
     invariant sum == if at == 0 { 0 } else { total_before(items, positions[at - 1], weighting) }
-    invariant sums.size == at and every done, each in sums {
-      each == total_before(items, positions[done], weighting) and is_sum_of(each, items.size)
-    }
 
     proof running_total_is_bounded(items, positions[at], weighting)
     sum += step
@@ -95,8 +92,6 @@ fn add_to_steps(edit steps: List<i128>, item: Item<Int>, positions: [Int], weigh
   first = positions.partition_point(position => position <= item.span.start)
   for at in first..positions.size {
     invariant added == if at == 0 { 0 } else { rounded_before(item, positions[at - 1], weighting) }
-    invariant steps.size == positions.size
-    invariant every later in at..steps.size { steps[later] == (old steps)[later] }
     invariant every done in 0..at {
       steps[done] == (old steps)[done] + item_step_at(done, item, positions, weighting)
         and is_sum_of(steps[done] - (old steps)[done], 2)
@@ -126,7 +121,6 @@ fn covered_weights(spans: [Span], runs: [Span], weighting: Weighting) -> List<i1
   }
 
   spans.map(span => {
-    proof covered_weights_add_up(runs, Int.min_value(), span.start, span.end, weighting)
     covered_before(span.end, runs, sums, weighting)
       - covered_before(span.start, runs, sums, weighting)
   })

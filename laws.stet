@@ -370,6 +370,7 @@ pub proof fn elsewhere_changes_no_accrual(
     identical(accruals(items, boundaries, look_back, reach, filled), answer)
   }
 
+  // The call reads only weights that `bare` has, and `filled` has the same ones.
   prove keeps_weights(filled, bare)
 
   accruals_agree_elsewhere(items, boundaries, look_back, reach, bare, filled)

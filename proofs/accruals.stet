@@ -83,10 +83,6 @@ proof fn neighbors_are_cut(
   }
 
   claim is_cut_from(pieces, period, reached, bases, weighting)
-
-  prove every at in from..to {
-    spans_of(pieces)[at - from] == reached[at].intersection(period)
-  }
 }
 
 // The running estimate starts at 0, and only moves the way that its basis's total does.
@@ -99,27 +95,10 @@ proof fn estimate_moves_away(basis: ExactBasis, start: Int, end: Int, weighting:
   claim if basis.total >= 0 { 0 <= first <= last }
   claim if basis.total <= 0 { last <= first <= 0 }
 
-  if basis.covered_weight == 0 {
-    rounding_keeps_order(basis.total, start - basis.end, end - basis.end, basis.covered_length)
-  } else {
+  if basis.covered_weight > 0 {
     weights_add_up(weighting, basis.end, start, end)
-    weight_is_by_position(weighting, basis.end, start)
     weight_is_by_position(weighting, basis.end, end)
-    spec low = weighting.exact_weight(Span(basis.end, start))
-    spec high = weighting.exact_weight(Span(basis.end, end))
-    rounding_keeps_order(basis.total, low, high, basis.covered_weight)
   }
-}
-
-proof fn rounding_keeps_order(value: Int, low: Int, high: Int, whole: Int) {
-  require 0 <= low <= high, whole > 0
-
-  spec first = rounded(value, low, whole)
-  spec last = rounded(value, high, whole)
-  claim if value >= 0 { 0 <= first <= last }
-  claim if value <= 0 { last <= first <= 0 }
-
-  mul_monotonic(low, high, if value >= 0 { value } else { -value })
 }
 
 proof fn rounding_skips_wholes(value: Int, times: Int, rest: Int, whole: Int) {
@@ -132,9 +111,6 @@ proof fn rounding_skips_wholes(value: Int, times: Int, rest: Int, whole: Int) {
   } else {
     value * times <= 0 and fraction <= 0
   }
-
-  rounding_is_close(value, rest, whole)
-  only_one_is_nearest(value, times * whole + rest, whole, value * times + fraction)
 }
 
 spec fn are_gaps_of(gaps: [Span], runs: [Span], span: Span) -> Bool {
@@ -152,14 +128,8 @@ proof fn same_positions_make_same_runs(a: [Span], b: [Span]) {
     if a.last() is some(last) { prove covers(a, last.end - 1) and covers(b, last.end - 1) }
     if b.last() is some(last) { prove covers(b, last.end - 1) and covers(a, last.end - 1) }
     if a.last() is some(x) and b.last() is some(y) {
-      prove x.end == y.end
       prove not covers(a, x.start - 1) and not covers(b, y.start - 1)
-      prove x.start == y.start
       same_positions_make_same_runs(a[..a.size - 1], b[..b.size - 1])
-      prove every position: Int {
-        covers(a[..a.size - 1], position) == (covers(a, position) and position < x.start)
-          and covers(b[..b.size - 1], position) == (covers(b, position) and position < x.start)
-      }
     }
   }
 }
@@ -190,16 +160,6 @@ proof fn heads_are_reached(reached: [Span], runs: [Span], periods: Span, terms: 
 
   prove every item in terms.items {
     covers(runs, item.span.start) and covers(runs, item.span.end - 1)
-  }
-
-  prove every span in reached {
-    is_covered(span.start - 1, terms.items) and not is_covered(span.start, terms.items)
-  }
-
-  prove every span in reached {
-    every position in span.start..span.end {
-      terms.is_estimated(position) and latest_end(position, terms.items) == span.start
-    }
   }
 
   if runs.size > 0 { prove is_covered(runs[0].start, terms.items) }
@@ -250,32 +210,6 @@ proof fn first_basis_needs_most(
       == (needs_weight(position, terms.items, boundaries)
         or (looked_at.size > 0 and is_needed_for(position, looked_at[0], terms.items, boundaries)))
   }
-
-  spans_are_looked_at(looked_at, reached, periods, terms)
-  prove every position: Int {
-    every estimated in periods.start..periods.end {
-      if terms.is_estimated(estimated) and terms.rests_on(estimated, position) {
-        is_in_periods(position, boundaries)
-          or (looked_at.size > 0 and is_needed_for(position, looked_at[0], terms.items, boundaries))
-      }
-    }
-  } by {
-    prove covers(reached, estimated)
-    prove looked_at[0].start <= terms.basis_at(estimated).start
-    prove looked_at[0].end <= terms.basis_at(estimated).end <= estimated
-    prove terms.basis_at(estimated).start < terms.basis_at(estimated).end
-    prove not is_covered(terms.basis_at(estimated).end, terms.items)
-  }
-
-  if looked_at.first() is some(first) {
-    spec estimated = max(first.end, periods.start)
-    prove is_in_periods(estimated, boundaries) and terms.is_estimated(estimated)
-    prove every position: Int {
-      if is_needed_for(position, first, terms.items, boundaries) {
-        terms.rests_on(estimated, position)
-      }
-    }
-  }
 }
 
 // Whether each basis is that of all the positions of its reached span.
@@ -304,7 +238,6 @@ proof fn bases_are_covered(
   prove every at in 0..bases.size {
     bases[at].covered_length > 0 and bases[at].covered_weight >= 0
   } by {
-    prove terms.is_estimated(reached[at].start)
     basis_is_covered(reached[at].start, terms)
   }
 }
@@ -318,7 +251,6 @@ proof fn basis_is_covered(position: Int, terms: Terms) {
   claim Int.min_value() <= basis.start < basis.end <= position
   claim basis.covered_length > 0 and basis.covered_weight >= 0
 
-  prove is_covered(basis.end - 1, terms.items)
   prove every each in basis.start..basis.end { terms.weighting.weight_at(each) >= 0 } by {
     weights_add_up(terms.weighting, each, each, each + 1)
   }
@@ -359,17 +291,9 @@ proof fn pieces_make_the_estimate(pieces: [EstimatedPiece], span: Span, terms: T
     earlier = pieces[..pieces.size - 1]
     prove spans_of(pieces)[pieces.size - 1] == last.span
     prove covers(spans_of(pieces), last.span.start) and covers(spans_of(pieces), last.span.end - 1)
-    prove spans_of(earlier) == spans_of(pieces)[..pieces.size - 1]
-    prove every position: Int {
-      covers(spans_of(earlier), position)
-        == (covers(spans_of(pieces), position) and position < last.span.start)
-    }
 
     pieces_make_the_estimate(earlier, Span(span.start, last.span.start), terms)
-    prove every position in last.span.start..last.span.end { covers(spans_of(pieces), position) }
     differences_add_up(last.basis.exact(), last.span.start, last.span.end, terms)
-    prove every position in last.span.end..span.end { not covers(spans_of(pieces), position) }
-    estimates_add_up(span.start, last.span.start, last.span.end, terms)
     estimates_add_up(span.start, last.span.end, span.end, terms)
   } else {
     estimates_add_up(span.start, span.start, span.end, terms)
@@ -423,14 +347,6 @@ proof fn accrued_numbers_fit(periods: [Accrual], boundaries: [Int], terms: Terms
     spec at = period_at(position, boundaries)
     position_fits(position, periods[at].pieces, periods[at].span, terms)
   }
-
-  prove every at in 0..boundaries.size - 1 {
-    span = Span(boundaries[at], boundaries[at + 1])
-    fits(terms.estimate_in(span))
-      and if terms.accounts_for(span) { fits(terms.full_total_in(span)) }
-  } by {
-    prove is_accrual_of(periods[at], Span(boundaries[at], boundaries[at + 1]), terms)
-  }
 }
 
 // The index of the period that the position is in.
@@ -470,15 +386,6 @@ proof fn piece_is_harmless(at: Int, pieces: [EstimatedPiece], span: Span, terms:
 
   piece = pieces[at]
   prove spans_of(pieces)[at] == piece.span
-  prove every position in piece.span.start..piece.span.end {
-    covers(spans_of(pieces), position) and terms.is_estimated(position)
-  }
-
-  prove every item in terms.items { not overlaps(item.span, piece.span) } by {
-    prove if overlaps(item.span, piece.span) {
-      terms.is_estimated(max(item.span.start, piece.span.start))
-    }
-  }
 
   prove terms.is_estimated(piece.span.end - 1)
     and piece.basis.exact() == terms.basis_at(piece.span.end - 1)

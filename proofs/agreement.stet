@@ -33,7 +33,6 @@ proof fn accruals_agree(first: Accrual, second: Accrual, span: Span, a: Terms, b
 
   claim identical(first, second)
 
-  estimates_agree(span, a, b)
   same_positions_make_same_runs(first.gaps, second.gaps)
   estimated_pieces_agree(first.pieces, second.pieces, span, a, b)
 }
@@ -54,13 +53,7 @@ proof fn estimated_pieces_agree(
   prove spans_of(first) == spans_of(second)
   prove every at in 0..first.size { first[at] == second[at] } by {
     spec own = spans_of(first)[at]
-    prove first[at].span == own and second[at].span == own
     prove covers(spans_of(first), own.start) and covers(spans_of(first), own.end - 1)
-    prove agree_at(own.start, a, b) and agree_at(own.end - 1, a, b)
-    prove first[at].basis.exact() == a.basis_at(own.start)
-      and first[at].basis.exact() == a.basis_at(own.end - 1)
-    prove second[at].basis.exact() == b.basis_at(own.start)
-    prove first[at].basis == second[at].basis
   }
 }
 
@@ -80,14 +73,6 @@ proof fn records_ignore_later_item(
   claim identical(first, second)
 
   same_items_overlap(items, more, items.size, first.span)
-  prove overlapping(more, more.size, first.span) == overlapping(items, items.size, first.span)
-  prove first.pieces.size == second.pieces.size
-  prove every at in 0..first.pieces.size { first.pieces[at] == second.pieces[at] } by {
-    prove first.pieces[at].item == overlapping(items, items.size, first.span)[at]
-    prove second.pieces[at].item == first.pieces[at].item
-  }
-
-  prove first.pieces == second.pieces
 }
 
 proof fn same_items_overlap(items: [Item<Int>], more: [Item<Int>], count: Int, span: Span) {
@@ -104,15 +89,12 @@ proof fn position_ignores_later_item(position: Int, end: Int, terms: Terms, more
 
   claim agree_at(position, terms, Terms { ..terms, items: more })
 
-  prove more == terms.items + [more[terms.items.size]]
   prove every each in Int.min_value()..end {
     is_covered(each, more) == is_covered(each, terms.items)
   }
 
   if terms.is_estimated(position) {
     basis_is_covered(position, terms)
-    prove latest_end(position, more) == latest_end(position, terms.items)
-    prove first_covered(more) == first_covered(terms.items)
     spec basis = terms.basis_at(position)
     prove total_before(more, basis.start, terms.weighting)
       == total_before(terms.items, basis.start, terms.weighting)
@@ -138,23 +120,17 @@ proof fn position_ignores_elsewhere(
   claim agree_at(position, terms, Terms { ..terms, weighting: filled })
 
   if terms.is_estimated(position) {
-    basis_is_covered(position, terms)
     spec basis = terms.basis_at(position)
     spec ends = [basis.start, basis.end]
     prove every each: Int {
       if terms.rests_on(position, each) { terms.needs_weight(each, boundaries) }
     }
 
-    prove weighs_totals(terms.weighting, terms.items, ends)
     running_totals_agree(terms.items, ends, terms.weighting, filled)
     prove every each in basis.start..position + 1 {
       terms.rests_on(position, each) and filled.weight_at(each) == terms.weighting.weight_at(each)
     }
 
-    prove total_before(terms.items, ends[0], filled)
-      == total_before(terms.items, ends[0], terms.weighting)
-    prove total_before(terms.items, ends[1], filled)
-      == total_before(terms.items, ends[1], terms.weighting)
     prove exact_basis(basis.start, basis.end, terms.items, filled) == basis
   }
 }
@@ -165,18 +141,6 @@ proof fn needs_ignore_weighting(boundaries: [Int], terms: Terms, filled: Weighti
 
   spec other = Terms { ..terms, weighting: filled }
   claim other.has_weights(boundaries) and weighs_totals(terms.weighting, terms.items, boundaries)
-
-  prove every estimated: Int {
-    every position: Int {
-      other.rests_on(estimated, position) == terms.rests_on(estimated, position)
-    }
-  }
-
-  prove every position: Int {
-    if other.needs_weight(position, boundaries) {
-      terms.needs_weight(position, boundaries) and position < Int.max_value()
-    }
-  }
 }
 
 proof fn records_agree(
@@ -240,7 +204,6 @@ proof fn accruals_agree_elsewhere(
     prove b.estimates_fit(boundaries)
     if accruals(items, boundaries, look_back, reach, filled) returns other {
       records_agree(answer.recorded, other.recorded, items, boundaries, bare, filled)
-      prove identical(answer.recorded, other.recorded)
       prove every at in 0..answer.periods.size {
         identical(answer.periods[at], other.periods[at])
       } by {

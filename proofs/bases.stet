@@ -72,8 +72,6 @@ proof fn run_adds_its_weight(runs: [Span], at: Int, position: Int, weighting: We
   covered_weights_add_up(runs, Int.min_value(), gap_start, gap_end, weighting)
   covered_weights_add_up(runs, Int.min_value(), gap_end, position, weighting)
   covered_weights_add_up(runs, Int.min_value(), Int.min_value(), position, weighting)
-  prove every each in gap_start..gap_end { not covers(runs, each) }
-  prove every each in gap_end..position { covers(runs, each) }
   prove weighting.weight_of(Span(Int.min_value(), position)) <= i128.max_value()
 }
 

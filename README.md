@@ -3,7 +3,7 @@
 Moves amounts that were recorded over one set of spans onto different boundaries, as when bills run
 from mid-month to mid-month and the report wants calendar months. Totals are spread, averages are
 weighted, and the label that covers most is chosen. Each new period comes with its value, its pieces
-and its coverage.
+and its coverage. What hasn't been billed yet can be estimated, and is kept apart.
 
 Add it to your project with `stet add PATH/TO/THIS/FOLDER local/recut`, and then:
 
@@ -35,7 +35,8 @@ from day 30: 4000, 15 of 30 days
 from day 60: unknown
 ```
 
-[demo/main.stet](demo/main.stet) does the same with real dates, dollars, temperatures and tariffs.
+[demo/main.stet](demo/main.stet) does the same with real dates, dollars, temperatures and tariffs, and
+ends with accruals.
 
 ## Calls
 
@@ -49,6 +50,7 @@ item, so one that's entered twice counts twice. To spot that, look at a period's
 | `totals(items, boundaries, weighting)` | `periods` with the sum of each item's share, and what falls `before` and `after` them. Values are Ints, so pass a Decimal's `.units`. |
 | `averages(items, boundaries, weighting)` | Periods with the weighted mean of their F64 values. Gaps don't count. |
 | `labels(items, boundaries, weighting)` | Periods with the label that covers the most weight. A label is anything that can be a Map's key. |
+| `accruals(items, boundaries, look_back, reach, weighting)` | What `totals` gives, as `recorded`, and `periods` with an estimate for each one's gaps. See [Accruals](#accruals). |
 | `Weighting(stretches, elsewhere)` | A whole-number weight of 0 or more for each stretch, and `elsewhere` for all other positions. If you leave out `elsewhere`, those have no weight, and `weight_of(span)` counts just the stretches. For "half as much", give the stretch 1 and `elsewhere` 2. Without a weighting, every position weighs 1. |
 | `days(first, last)` | The span of two `time.Date`s, with both included. |
 | `months(first, last)` | The boundaries of the `time.YearMonth`s from first through last. |
@@ -77,6 +79,69 @@ Time and memory grow with the number of items, periods and pieces, and time by a
 million items in a million periods take about two seconds a call, with a million stretches. A
 million that all overlap in one period take about as long.
 
+## Accruals
+
+When a month's last bill hasn't come, `accruals` estimates the rest, and shows its working.
+
+```stet
+import local/recut { Item, Span }
+
+fn main() {
+  bills = [Item { span: Span(-15, 15), value: 9000 }]
+
+  // Up to 45 days of each gap are estimated, from the 30 days before it.
+  accrued = recut.accruals(bills, [0, 30, 60, 90], look_back: 30, reach: 45)
+  for at, period in accrued.periods {
+    recorded = shown(accrued.recorded.periods[at].value)
+    full_total = shown(period.full_total)
+    Console.print("from day {period.span.start}: {recorded} recorded, {full_total} in all")
+    for piece in period.pieces {
+      basis = "{piece.basis.total} over a weight of {piece.basis.covered_weight}"
+      Console.print("  {piece.amount} estimated for {piece.span.length()} days, from {basis}")
+    }
+  }
+}
+
+fn shown(cents: Int?) -> Text { cents.map(known => "{known}") else "unknown" }
+```
+```text
+from day 0: 4500 recorded, 9000 in all
+  4500 estimated for 15 days, from 9000 over a weight of 30
+from day 30: unknown recorded, 9000 in all
+  9000 estimated for 30 days, from 9000 over a weight of 30
+from day 60: unknown recorded, unknown in all
+```
+
+**Make one call for each account, and leave out one-off charges.** Every item counts toward a basis,
+so a connection fee would be accrued again, and another account's bill would hide this one's gap.
+
+A gap is a longest run of positions that no item covers, wherever the boundaries fall. Only its
+first `reach` positions are estimated, and the gap before the earliest item never is. Its basis is
+the `look_back` positions just before it, but none before the earliest item's start. The running
+estimate at a position is the basis's total, times the weight from the gap's start up to there,
+divided by the basis's covered weight. That's rounded, and a piece gets the difference between its
+two ends. If the basis's covered weight is 0, plain length takes the place of weight.
+
+| An accrual's field | What it holds |
+|-|-|
+| `span` | Its period's start and end. |
+| `gaps` | The gaps, cut to the period, in order. |
+| `pieces` | One for each gap that has estimated positions in the period, in order, with its `span`, `amount` and `basis`. A basis has a `span`, and the `total`, `covered_weight` and `covered_length` that `totals` would give it as a period. |
+| `estimate` | The sum of the pieces, or none if there are none. |
+| `full_total` | What's recorded plus what's estimated. It's none, for unknown, unless each position is covered or estimated. |
+
+The call's failures are reported in this order:
+1. `CutError`, for bad boundaries and empty items.
+2. `TooShort`, for a `look_back` below 1, and then a `reach` below 1.
+3. `MissingWeight`. Besides the weights that `totals` needs, each piece needs those from its gap's
+   start to its own end, and those that `totals` would need for its basis as a period.
+4. `TooLarge`, for a recorded total that doesn't fit in an Int, and then `EstimateTooLarge`, for a
+   piece's `basis_total`, the `running_estimate` at its end, or a period's `estimate` or
+   `full_total`.
+
+A million items, each followed by a gap, take about three seconds, however long the look-back is.
+Where items overlap, each basis also takes a step for every item that it cuts.
+
 ## What's proved
 
 Totals:
@@ -95,7 +160,21 @@ Averages and labels:
 - A period's label is that of an item in it, and no other label covers more weight there. A tie is
   broken as NOTES.md says.
 
-All three calls:
+Accruals:
+- The recorded part is exactly what `totals` gives. No covered position is estimated, nor is one
+  before the earliest item or beyond the reach.
+- Each period's gaps, pieces, bases, estimate and full total are as described above. A piece never
+  has the opposite sign to its basis's total.
+- Fine periods' estimates add up to that of any coarse period with the same ends, and it has none
+  exactly when they all have none.
+- Where both calls succeed, adding an item to the end of the list changes nothing, recorded or
+  estimated, in a period that ends by that item's start.
+- If a call succeeds with a weighting that has no `elsewhere`, it gives the very same result with
+  any `elsewhere`.
+- A call fails exactly for the four kinds of reason above, in that order, and never panics. A
+  missing weight is the lowest one that's needed, and the number that an error names doesn't fit.
+
+Totals, averages and labels:
 - A period has one piece for each item that overlaps it and no others, and is unknown exactly when
   there are none. So a coarse period is unknown exactly when all of its fine ones are.
 - Coverage counts each covered position once, and is complete exactly when the period has no gap.
@@ -126,8 +205,8 @@ The proofs stop in these places:
 - They don't cover running out of memory.
 
 Your own claims can rest on these, as those in [importers/claims.stet](importers/claims.stet) do. A
-module that says `must not panic` can't be released if it calls `totals`, `averages` or `labels`, so
-write `must only panic explicitly` there.
+module that says `must not panic` can't be released if it calls `totals`, `averages`, `labels` or
+`accruals`, so write `must only panic explicitly` there.
 
 ## What's checked at run time
 
@@ -141,11 +220,13 @@ calls that pass it.
   compare it with exact arithmetic, for values, spans and weights of every size, and for values that
   nearly cancel. They look at the mean before it's kept among the values too.
 - That an average doesn't depend on the order of the items.
+- Which number `EstimateTooLarge` names if several are too large, and that the position it gives for
+  a running estimate is a piece's end.
 - The wording of the errors, that an average that isn't finite is reported ahead of a missing
   weight, and that each position weighs 1 if you leave out the weighting.
 
-Generated tests also compare the pieces, coverage, missing weights and all three kinds of value with
-models that go a position at a time. `days` and `months` are tried on every month of the years 0 to
-9999, and [test/large.stet](test/large.stet) runs a million items through each call.
+Generated tests also compare the pieces, coverage, missing weights, accruals and all three kinds of
+value with models that go a position at a time. `days` and `months` are tried on every month of the
+years 0 to 9999, and [test/large.stet](test/large.stet) runs a million items through each call.
 [test/importers.sh](test/importers.sh) adds the package to a new project, and releases the demo and
 the programs in importers/ there.

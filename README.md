@@ -35,8 +35,8 @@ from day 30: 4000, 15 of 30 days
 from day 60: unknown
 ```
 
-[demo/main.stet](demo/main.stet) does the same with real dates, dollars, temperatures and tariffs, and
-ends with accruals.
+[demo/main.stet](demo/main.stet) does the same with real dates, dollars, temperatures and tariffs,
+and ends with accruals.
 
 ## Calls
 

@@ -5,12 +5,13 @@ None. The owner's answers to the earlier ones are under "Decided by the owner" b
 
 ## Rules that must always hold
 1. Not a cent is lost or made up: the periods' totals and what falls outside them add up to the
-   items' totals.
+   items' totals, with any step.
 2. My days add up to my months: cutting finely and adding gives the same totals as cutting coarsely,
-   for each item as well as for each period.
+   for each item as well as for each period, with any step that both calls share.
 3. A period that nothing covers is unknown, and never 0. A period that anything covers has a value.
    For `accruals`, this is about the recorded value.
 4. Each period gets its fair share of a bill, to within one unit, and a bill never becomes a refund.
+   With a step, it's the piece that's within one unit, and no total changes to the opposite sign.
 5. A period lists exactly the pieces that fall in it, and its coverage counts no stretch twice.
 6. An average is weighted by length, and never lies outside the values that went into it. It's
    within three floats of the nearest one to the true mean, whatever the size of its values and
@@ -23,10 +24,13 @@ None. The owner's answers to the earlier ones are under "Decided by the owner" b
 10. A period's overlapped length is exactly the number of its positions that lie in two or more
     items.
 11. Estimates never mix with records: the recorded part of `accruals` is exactly what `totals`
-    gives, and no covered position is estimated.
+    gives with no step, and no covered position is estimated.
 12. My estimated days add up to my estimated months, whatever the other boundaries are.
 13. Where both calls of `accruals` succeed, adding an item that starts at or after a period's end
     changes nothing in that period.
+14. With a step, each known period's total is a multiple of it, and less than one step from the
+    total with no step.
+15. A step changes no piece and no coverage.
 
 ## Other rules
 
@@ -48,6 +52,11 @@ None. The owner's answers to the earlier ones are under "Decided by the owner" b
   0, plain length decides, so a bill for a closed weekend isn't lost.
 - The weighting applies to all three kinds of value.
 - A partly covered total isn't scaled up.
+- Only `totals` takes a step, and a step of 1 is the same as none. `before` and `after` needn't be
+  multiples of it, but each is less than one step from what it is with no step.
+- A step below 1 is reported after bad boundaries and empty items, and ahead of a missing weight.
+  Otherwise a call with a step needs the same weights, and fails wherever it would with no step. It
+  also fails as too large if a number that it would give doesn't fit in an Int.
 - The limit on `must not panic` in rule 8 is accepted.
 - A steady -0.0 averages to 0.0.
 - A gap is a longest run of positions that no item covers, wherever the boundaries fall. Its first
@@ -73,6 +82,14 @@ None. The owner's answers to the earlier ones are under "Decided by the owner" b
 - An item's running amount is rounded to the nearest unit at each boundary, with halves going away
   from 0, and a piece gets the difference. So 100 over three days is 33, 34 and 33, and a refund
   cancels its bill in every period.
+- With a step, the running total of all the items is rounded to the nearest multiple at each
+  boundary, and a period gets the difference. Rounding each period by itself would break rules 1
+  and 2. So `before` is a multiple too, `after` has what's left over, and an earlier item can change
+  which way a later period rounds.
+- Half a step goes up, even below 0, so 150 is 200 and -150 is -100. If it went away from 0, a
+  period that took the running total from -50 to 50 would get 200, which breaks rule 14.
+- If several numbers are too large, `totals` names the one that it would with no step, then the
+  earliest rounded period, then `before`, and then `after`.
 - A covered period whose share is nothing has a total of 0, and isn't unknown.
 - A tie between labels goes to the one that covers more plain length, then to the one that starts
   first in the period, and then to the one whose item comes first. A gap never wins.

@@ -228,6 +228,7 @@ calls that pass it.
 Generated tests also compare the pieces, coverage, missing weights, accruals and all three kinds of
 value with models that go a position at a time. `days` and `months` are tried on every month of the
 years 0 to 9999, and [test/large.stet](test/large.stet) runs a million items through each call.
-[slow/importers.sh](slow/importers.sh) adds the package to a new project, and releases the demo and
-the programs in importers/ there. It takes about two minutes, so `stet test --scripts` doesn't run
-it. Run `sh slow/importers.sh` from this folder after changing the code or a proof.
+[test/importers.sh](test/importers.sh) adds the package to a new project, and there releases and
+runs a small program that makes all four calls. [slow/importers.sh](slow/importers.sh) does that for
+the demo and every program in importers/. It takes about two minutes, so `stet test --scripts`
+doesn't run it. Run `sh slow/importers.sh` from this folder after changing the code or a proof.

@@ -1,23 +1,3 @@
 #!/bin/sh
-# Releases and runs each program as a user would, in a project of its own that has added this
-# package. Our own proofs don't show that this works, since an importer checks generic code again
-# for its own types.
-set -eu
-
-package=$PWD
-scratch=$(mktemp -d)
-trap 'rm -rf "$scratch"' EXIT
-
-cd "$scratch"
-stet new . tool empty >/dev/null
-rm -f src/*.tests
-stet add "$package" local/recut >/dev/null
-
-failed=0
-for program in "$package"/demo/main.stet "$package"/importers/*.stet; do
-  echo "${program#"$package"/}:"
-  sed 's|^import recut|import local/recut|' "$program" >src/main.stet
-  stet release && out/main || failed=1
-done
-
-exit $failed
+# Releases and runs the demo and every program in importers/, which is too slow for test/.
+exec sh test/importers.sh demo/main.stet importers/*.stet

@@ -1,0 +1,17 @@
+// Makes each of the four calls, and has no claims, so it's quick enough for the ordinary tests to
+// release.
+import recut { Item, Span }
+
+fn check(holds: Bool, what: Str) {
+  if not holds { panic("wrong answer for {what}") }
+}
+
+fn main() {
+  (span, cuts) = (Span(0, 15), [0, 30])
+  bills = [Item { span, value: 4567 }]
+  check(recut.totals(bills, cuts).periods[0].value == 4567, "totals")
+  check(recut.averages([Item { span, value: 2.5 }], cuts)[0].value == 2.5, "averages")
+  check(recut.labels<Text>([Item { span, value: "Fixed" }], cuts)[0].value == "Fixed", "labels")
+  accrued = recut.accruals(bills, cuts, look_back: 30, reach: 30)
+  check(accrued.periods[0].full_total == 9134, "accruals")
+}

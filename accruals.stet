@@ -3,7 +3,7 @@
 part of recut
 
 pub data Accruals {
-  recorded: Totals,        // Exactly what `totals` gives. It holds no estimates.
+  recorded: Totals,        // Exactly what `totals` gives with no step. It holds no estimates.
   periods: List<Accrual>,  // One for each of the recorded periods.
 }
 
@@ -114,7 +114,7 @@ pub fn accruals(
   check_weights(weighting, span_to_weigh_with(looked_at, items, boundaries))
   prove terms.has_weights(boundaries)
 
-  recorded = totals(items, boundaries, weighting)
+  recorded = totals_in_units(items, boundaries, weighting)
   bases = measure_bases(looked_at, items, runs, weighting)
   proof bases_are_covered(bases, looked_at, reached, all, terms)
 

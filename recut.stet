@@ -4,7 +4,7 @@ pub module
 
 must only panic explicitly
 
-part totals, averages, labels, accruals, bases, calendar, laws
+part totals, steps, averages, labels, accruals, bases, calendar, laws
 part proofs/accruals
 part proofs/agreement
 part proofs/bases

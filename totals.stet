@@ -21,12 +21,27 @@ TooLarge is Shown {
   }
 }
 
-// Spreads each item's value over its span by weight, and adds up what falls in each period.
+pub data StepTooSmall { step: Int }
+
+StepTooSmall is Shown {
+  fn text(self) -> Text { "the step of {@step} is below 1" }
+}
+
+// Spreads each item's value over its span by weight, and adds up what falls in each period. Each
+// period's total is a multiple of the step, but its pieces aren't rounded to that.
 pub fn totals(
   items: [Item<Int>],
   boundaries: [Int],
   weighting: Weighting = Weighting.even(),
-) -> Totals fails CutError | MissingWeight | TooLarge {
+  step: Int = 1,
+) -> Totals fails CutError | StepTooSmall | MissingWeight | TooLarge {
+  check_cuts(items, boundaries)
+  if step < 1 { fail StepTooSmall { step } }
+  in_steps(totals_in_units(items, boundaries, weighting), step)
+}
+
+fn totals_in_units(items: [Item<Int>], boundaries: [Int], weighting: Weighting) -> Totals
+    fails CutError | MissingWeight | TooLarge {
   claim never panics
   claim succeeds
     == (can_cut(items, boundaries)

@@ -1,0 +1,88 @@
+import ./helpers { item, stretch }
+
+const most = Int.max_value()
+const least = Int.min_value()
+
+fn figures(spread: Totals) -> (Int, List<Int?>, Int) {
+  (spread.before, spread.periods.map(period => period.value), spread.after)
+}
+
+fn traced(spread: Totals) -> List<(Int?, List<Int>)> {
+  spread.periods.map(period => (period.value, period.pieces.map(piece => piece.value)))
+}
+
+test "a step of 1 is the same as none" {
+  (bills, cuts) = ([item(0, 3, 100)], [0, 1, 2, 3])
+  expect figures(totals(bills, cuts, step: 1)) == (0, [33, 34, 33], 0)
+  expect totals(bills, cuts, step: 1) == totals(bills, cuts)
+}
+
+test "a total that's already a multiple of the step stays as it is" {
+  (bills, cuts) = ([item(-15, 15, 9000), item(15, 45, 6000)], [0, 30, 60, 90])
+  weighting = Weighting([stretch(30, 35, 4)], elsewhere: 1)
+  expect figures(totals(bills, cuts, step: 100)) == (4500, [7500, 3000, none], 0)
+  expect figures(totals(bills, cuts, weighting, step: 500)) == (4500, [6500, 4000, none], 0)
+}
+
+test "pieces and coverage are still to the cent" {
+  overlapped = totals([item(0, 30, 1234), item(10, 20, 766)], [0, 30], step: 100)
+  coverage = overlapped.periods[0].coverage
+  expect traced(overlapped) == [(2000, [1234, 766])]
+  expect (coverage.covered_length, coverage.overlapped_length) == (30, 10)
+
+  expect traced(totals([item(0, 30, 1210), item(30, 60, 790)], [0, 30, 60], step: 100))
+    == [(1200, [1210]), (800, [790])]
+}
+
+test "with a step, a period that comes to nothing is 0, and a gap is unknown" {
+  expect traced(totals([item(0, 30, 4567), item(0, 30, -4567)], [0, 30, 60], step: 100))
+    == [(0, [4567, -4567]), (none, [])]
+  expect traced(totals([item(0, 1, 40), item(2, 3, 40)], [0, 1, 2, 3], step: 100))
+    == [(0, [40]), (none, []), (100, [40])]
+}
+
+test "a step below 1 is reported after bad input, and ahead of a missing weight" {
+  (bills, short) = ([item(0, 30, 900)], Weighting([stretch(0, 20, 1)]))
+  expect totals(bills, [0, 30], short, step: 100) fails MissingWeight { position: 20 }
+
+  step = each(0, -100, least)
+  expect totals(bills, [0, 30], short, step) fails StepTooSmall(error) and error.step == step
+  expect totals(bills, [30, 0], short, step) fails CutError.boundary_out_of_order(1)
+  expect totals([item(7, 7, 1)], [0, 30], short, step) fails CutError.empty_item(0)
+  expect "{StepTooSmall { step: -100 }}" == "the step of -100 is below 1"
+}
+
+test "the running total needn't fit in an Int" {
+  bills = [item(0, 1, most), item(1, 2, most)]
+  expect figures(totals(bills, [0, 1, 2], step: most)) == (0, [most, most], 0)
+  expect totals(bills, [0, 2], step: most) fails TooLarge.period(0)
+}
+
+test "a number that's too large once it's rounded is refused" {
+  expect totals([item(0, 1, most)], [-1, 0, 1], step: 10) fails TooLarge.period(1)
+  expect totals([item(0, 1, least)], [0, 1], step: 10) fails TooLarge.period(0)
+  expect totals([item(0, 1, most)], [1, 2], step: 10) fails TooLarge.before
+  expect totals([item(0, 1, 4), item(1, 2, most)], [0, 1], step: 10) fails TooLarge.after
+  expect totals([item(0, 1, most), item(1, 2, least)], [1, 2], step: 1000) fails TooLarge.period(0)
+}
+
+test "a total that's too large with no step is still refused, and is the one named" {
+  too_much = [item(1, 2, most), item(1, 2, 1)]
+  expect totals(too_much, [1, 2], step: 100) fails TooLarge.period(0)
+  expect totals(too_much + [item(0, 1, most)], [0, 1, 2], step: 10) fails TooLarge.period(1)
+}
+
+test "no cent is lost to a step, and a period is the same in any report" {
+  bills = [item(0, 4, 160)]
+  expect figures(totals(bills, [0, 1, 2, 3, 4], step: 100)) == (0, [0, 100, 0, 100], -40)
+  expect figures(totals(bills, [1, 2, 3], step: 100)) == (0, [100, 0], 60)
+  expect figures(totals(bills, [2, 4], step: 100)) == (100, [100], -40)
+  expect figures(totals(bills, [2], step: 100)) == (100, [], 60)
+}
+
+test "half a step goes up, so a multiple stays as it is across 0" {
+  expect figures(totals([item(0, 1, 150)], [0, 1], step: 100)) == (0, [200], -50)
+  expect figures(totals([item(0, 1, -150)], [0, 1], step: 100)) == (0, [-100], -50)
+  expect figures(totals([item(0, 1, -50), item(1, 2, 100)], [0, 1, 2], step: 100))
+    == (0, [0, 100], -50)
+}

@@ -105,8 +105,11 @@ test "a call names the lowest weight that's missing, or else `elsewhere` changes
 
   if (in_periods + in_cut_bills).min() is some(lowest) {
     expect totals(bills, cuts, bare) fails MissingWeight(error) and error.position == lowest
+    expect totals(bills, cuts, bare, step: 10) fails MissingWeight(error)
+      and error.position == lowest
   } else {
     expect totals(bills, cuts, bare) == totals(bills, cuts, filled)
+    expect totals(bills, cuts, bare, step: 10) == totals(bills, cuts, filled, step: 10)
   }
 
   if in_periods.min() is some(lowest) {

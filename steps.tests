@@ -1,4 +1,4 @@
-import ./helpers { item, stretch }
+import ./helpers { Scene, is_in, item, positions, stretch }
 
 const most = Int.max_value()
 const least = Int.min_value()
@@ -85,4 +85,86 @@ test "half a step goes up, so a multiple stays as it is across 0" {
   expect figures(totals([item(0, 1, -150)], [0, 1], step: 100)) == (0, [-100], -50)
   expect figures(totals([item(0, 1, -50), item(1, 2, 100)], [0, 1, 2], step: 100))
     == (0, [0, 100], -50)
+}
+
+type SmallStep = Int where 1 <= it <= 120
+
+test "a step moves each total less than a step, loses nothing, and changes nothing else" (
+  scene: Scene<i8>,
+  step: SmallStep,
+) {
+  bills = bills_of(scene)
+  exact = totals(bills, scene.boundaries(), scene.weighting())
+  expect_harmless(totals(bills, scene.boundaries(), scene.weighting(), step), exact, step)
+}
+
+test "with a step, single positions add up to any coarser periods" (
+  scene: Scene<i8>,
+  step: SmallStep,
+) {
+  bills = bills_of(scene)
+  days = totals(bills, positions(Span(-12, 13)), scene.weighting(), step).periods
+  for period in totals(bills, scene.boundaries(), scene.weighting(), step).periods {
+    known = days.filter(day => is_in(day.span.start, period.span)).filter_map(day => day.value)
+    expect period.value == if known.is_empty() { none } else { some(known.sum()) }
+  }
+}
+
+// The model works out each running total by a call of its own, and rounds it by comparing
+// distances.
+test "a step gives what a model does" (scene: Scene<i8>, step: SmallStep) {
+  (bills, cuts, weighting) = (bills_of(scene), scene.boundaries(), scene.weighting())
+  marks = cuts.map(cut => {
+    running = totals(bills, [cut], weighting).before
+    multiples = positions(Span(-1, 2)).map(offset => (running / step + offset) * step)
+    multiples.min_by(multiple => ((multiple - running).abs(), -multiple)) else panic("there are 3")
+  })
+
+  spread = totals(bills, cuts, weighting, step)
+  expect spread.before == marks[0]
+  for at, period in spread.periods { expect (period.value else 0) == marks[at + 1] - marks[at] }
+  expect spread.after == bills.sum(bill => bill.value) - marks[marks.size - 1]
+}
+
+test "at the ends of Int, a step is harmless, or is refused only within a step of them" {
+  values = [least, least + 1, least / 2, -1, 1, most / 2, most / 2 + 1, most]
+  bills = List.filled_by(3, at => item(at, at + 1, values[each(0..8)]))
+  step = each(1, 2, 10, most / 2 + 1, most)
+  exact = totals(bills, [1, 2])
+  spread = totals(bills, [1, 2], step: step) catch TooLarge(error) {
+    named = match error {
+      :before => exact.before
+      :period(at) => exact.periods[at].value else panic("the period is covered")
+      :after => exact.after
+    }
+
+    expect named > most - step + 1 or named < least + step - 1
+    return
+  }
+
+  expect_harmless(spread, exact, step)
+}
+
+fn expect_harmless(spread: Totals, exact: Totals, step: Int) {
+  expect sum_of(spread) == sum_of(exact)
+  expect (i128(spread.before) - exact.before).abs() < step
+  expect (i128(spread.after) - exact.after).abs() < step
+  expect spread.periods.size == exact.periods.size
+  for at, period in spread.periods {
+    other = exact.periods[at]
+    expect Period { ..period, value: other.value } == other
+    expect (period.value is none) == (other.value is none)
+    if (period.value, other.value) is (some(total), some(units)) {
+      expect total % step == 0 and (i128(total) - units).abs() < step
+      expect total.sign() * units.sign() >= 0
+    }
+  }
+}
+
+fn sum_of(spread: Totals) -> i128 {
+  spread.periods.sum(period => i128(period.value else 0)) + spread.before + spread.after
+}
+
+fn bills_of(scene: Scene<i8>) -> List<Item<Int>> {
+  scene.items().map(bill => Item { span: bill.span, value: Int(bill.value) })
 }

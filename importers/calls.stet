@@ -9,7 +9,7 @@ fn check(holds: Bool, what: Str) {
 fn main() {
   (span, cuts) = (Span(0, 15), [0, 30])
   bills = [Item { span, value: 4567 }]
-  check(recut.totals(bills, cuts).periods[0].value == 4567, "totals")
+  check(recut.totals(bills, cuts, step: 100).periods[0].value == 4600, "totals")
   check(recut.averages([Item { span, value: 2.5 }], cuts)[0].value == 2.5, "averages")
   check(recut.labels<Text>([Item { span, value: "Fixed" }], cuts)[0].value == "Fixed", "labels")
   accrued = recut.accruals(bills, cuts, look_back: 30, reach: 30)

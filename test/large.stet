@@ -66,6 +66,21 @@ fn run_accruals(boundaries: [Int], look_back: Int, weighting: Weighting) {
   }
 }
 
+fn run_steps(items: [Item<Int>], boundaries: [Int], weighting: Weighting) {
+  shape = "many periods in steps of 100"
+  started = Clock.monotonic()
+  spread = recut.totals(items, boundaries, weighting, step: 100)
+  Console.print("{shape}: {Clock.monotonic() - started}")
+  var sum = spread.before + spread.after
+  for period in spread.periods {
+    total = period.value else panic("every period is covered")
+    check(total % 100 == 0 and (total - period.pieces.sum(piece => piece.value)).abs() < 100, shape)
+    sum += total
+  }
+
+  check(sum == items.sum(item => item.value), shape)
+}
+
 fn main() {
   stretches =
     List.filled_by(count, at => { Stretch { span: Span(at * 10, at * 10 + 4), weight: at % 5 } })
@@ -74,6 +89,7 @@ fn main() {
 
   fine = List.filled_by(count, at => at * 10 + 5)
   run("many items in many periods", scattered(count, 10), fine, weighting, overlap: 0)
+  run_steps(scattered(count, 10), fine, weighting)
   run("one item in many periods", scattered(1, count * 10), fine, weighting, overlap: 0)
   run(
     "many overlapping items in one period",

@@ -23,7 +23,7 @@ pub proof fn fine_adds_up_to_coarse(
   }
 
   if totals(items, fine, weighting) returns small {
-    neighbors_add_up(small.periods, items, fine, weighting, from, to)
+    neighbors_add_up(small.periods, items, fine, weighting, 1, from, to)
   }
 }
 

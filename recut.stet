@@ -10,6 +10,7 @@ part proofs/agreement
 part proofs/bases
 part proofs/calendar
 part proofs/elsewhere
+part proofs/steps
 part proofs/totals
 
 import math

@@ -6,9 +6,40 @@ part of recut
 // before every item, and not from the first boundary, so days add up to months wherever they start.
 fn in_steps(take spread: Totals, step: Int) -> Totals fails TooLarge {
   proved require step >= 1
+  spec exact = old spread
+  claim if succeeds {
+    result.periods.size == exact.periods.size and every at, period in result.periods {
+      differs_only_in_total(period, exact.periods[at])
+        and (period.value else 0) == exact.stepped_total(at, step)
+    }
+  }
+
+  claim if succeeds {
+    result.before == stepped(exact.before, step)
+      and result.after == exact.stepped_after(step)
+      and result.running_total(result.periods.size) + result.after
+        == exact.running_total(exact.periods.size) + exact.after
+  }
+
+  claim if fails TooLarge(error) {
+    match error {
+      :period(at) => 0 <= at < exact.periods.size and not fits(exact.stepped_total(at, step))
+      :before => not fits(stepped(exact.before, step))
+      :after => not fits(exact.stepped_after(step))
+    }
+  }
 
   var periods = take spread.periods, running = i128(spread.before)
   for at, edit period in periods {
+    invariant running == exact.running_total(at)
+    invariant (at + 1) * Int.min_value() <= running <= (at + 1) * Int.max_value()
+    invariant periods[..at].sum(each => each.value else 0)
+      == stepped(running, step) - stepped(exact.before, step)
+    invariant every done in 0..at {
+      differs_only_in_total(periods[done], exact.periods[done])
+        and (periods[done].value else 0) == exact.stepped_total(done, step)
+    }
+
     total = period.value else continue
     start = nearest_multiple(running, step)
     running += total
@@ -26,8 +57,95 @@ fn in_steps(take spread: Totals, step: Int) -> Totals fails TooLarge {
 // Halves go up, even below 0. If they went away from 0, a period that took the running total from
 // -50 to 50 would get 200 with a step of 100.
 fn nearest_multiple(total: i128, step: Int) -> i128 {
-  proved require step >= 1
+  proved require step >= 1, total.abs() < i128.max_value() / 2
+  claim result == stepped(total, step)
 
   raised = total + step / 2
   raised - raised.floor_mod(step)
+}
+
+// The claims are written in terms of these definitions.
+
+// The multiple of the step that's nearest to the total, with halves going up.
+pub spec fn stepped(total: Int, step: Int) -> Int {
+  claim if step >= 1 { result % step == 0 and -step < 2 * (result - total) <= step }
+
+  if step <= 1 { return total }
+  (2 * total + step).floor_div(2 * step) * step
+}
+
+pub spec fn stepped_before(
+  items: [Item<Int>],
+  position: Int,
+  weighting: Weighting,
+  step: Int,
+) -> Int {
+  stepped(total_before(items, position, weighting), step)
+}
+
+pub spec fn stepped_in(items: [Item<Int>], span: Span, weighting: Weighting, step: Int) -> Int {
+  stepped_before(items, span.end, weighting, step)
+    - stepped_before(items, span.start, weighting, step)
+}
+
+pub spec fn has_stepped_total(
+  period: Period<Int>,
+  items: [Item<Int>],
+  weighting: Weighting,
+  step: Int,
+) -> Bool {
+  (period.value else 0) == stepped_in(items, period.span, weighting, step)
+    and has_right_pieces(period, items, weighting)
+}
+
+pub spec fn differs_only_in_total(period: Period<Int>, other: Period<Int>) -> Bool {
+  period.span == other.span
+    and identical(period.pieces, other.pieces)
+    and period.coverage == other.coverage
+    and (period.value is none) == (other.value is none)
+}
+
+pub spec fn steps_fit(
+  items: [Item<Int>],
+  boundaries: [Int],
+  weighting: Weighting,
+  step: Int,
+) -> Bool {
+  last = boundaries.last() else return false
+  fits(stepped_before(items, boundaries[0], weighting, step))
+    and fits(items.sum(item => item.value) - stepped_before(items, last, weighting, step))
+    and every at in 0..boundaries.size - 1 {
+      fits(stepped_in(items, Span(boundaries[at], boundaries[at + 1]), weighting, step))
+    }
+}
+
+// Whether the total that the error names really doesn't fit, once it's rounded.
+pub spec fn is_too_large_in_steps(
+  error: TooLarge,
+  items: [Item<Int>],
+  boundaries: [Int],
+  weighting: Weighting,
+  step: Int,
+) -> Bool {
+  last = boundaries.last() else return false
+  match error {
+    :period(at) => 0 <= at < boundaries.size - 1
+      and not fits(stepped_in(items, Span(boundaries[at], boundaries[at + 1]), weighting, step))
+    :before => not fits(stepped_before(items, boundaries[0], weighting, step))
+    :after => not fits(items.sum(item => item.value) - stepped_before(items, last, weighting, step))
+  }
+}
+
+// All that comes before the period at this index.
+spec fn Totals.running_total(self, at: Int) -> Int {
+  @before + @periods[..at.clamp(0, @periods.size)].sum(period => period.value else 0)
+}
+
+spec fn Totals.stepped_total(self, at: Int, step: Int) -> Int {
+  stepped(@running_total(at + 1), step) - stepped(@running_total(at), step)
+}
+
+spec fn Totals.stepped_after(self, step: Int) -> Int {
+  running = @running_total(@periods.size)
+  @after + running - stepped(running, step)
 }

@@ -35,9 +35,56 @@ pub fn totals(
   weighting: Weighting = Weighting.even(),
   step: Int = 1,
 ) -> Totals fails CutError | StepTooSmall | MissingWeight | TooLarge {
+  spec is_valid = can_cut(items, boundaries) and step >= 1
+  claim never panics
+  claim succeeds
+    == (is_valid
+      and weighs_totals(weighting, items, boundaries)
+      and totals_fit(items, boundaries, weighting)
+      and steps_fit(items, boundaries, weighting, step))
+  claim if fails CutError(error) { is_at_fault(error, items, boundaries) }
+  claim if fails StepTooSmall(error) {
+    can_cut(items, boundaries) and step < 1 and error.step == step
+  }
+
+  claim if fails MissingWeight(error) {
+    is_valid and is_first_missing_for_totals(error.position, items, boundaries, weighting)
+  }
+
+  claim if fails TooLarge(error) {
+    is_valid
+      and weighs_totals(weighting, items, boundaries)
+      and if step > 1 and totals_fit(items, boundaries, weighting) {
+        is_too_large_in_steps(error, items, boundaries, weighting, step)
+      } else {
+        is_too_large(error, items, boundaries, weighting)
+      }
+  }
+
+  claim if succeeds { is_cut_of(result.periods, items, boundaries, weighting) }
+  claim if succeeds {
+    every period in result.periods { has_stepped_total(period, items, weighting, step) }
+  }
+
+  claim if succeeds and step == 1 {
+    every period in result.periods { has_right_total(period, items, weighting) }
+  }
+
+  claim if succeeds {
+    result.before == stepped_before(items, boundaries[0], weighting, step)
+  }
+
+  // Nothing is lost or made up, whatever the step.
+  claim if succeeds {
+    result.before + result.periods.sum(period => period.value else 0) + result.after
+      == items.sum(item => item.value)
+  }
+
   check_cuts(items, boundaries)
   if step < 1 { fail StepTooSmall { step } }
-  in_steps(totals_in_units(items, boundaries, weighting), step)
+  exact = totals_in_units(items, boundaries, weighting)
+  proof running_totals_are_exact(exact, items, boundaries, weighting)
+  in_steps(exact, step)
 }
 
 fn totals_in_units(items: [Item<Int>], boundaries: [Int], weighting: Weighting) -> Totals
@@ -229,7 +276,16 @@ pub spec fn total_in(items: [Item<Int>], span: Span, weighting: Weighting) -> In
 
 pub spec fn has_right_total(period: Period<Int>, items: [Item<Int>], weighting: Weighting) -> Bool {
   (period.value else 0) == total_in(items, period.span, weighting)
-    and (period.value else 0) == period.pieces.sum(piece => piece.value)
+    and has_right_pieces(period, items, weighting)
+}
+
+// Whether each piece is its item's share, and together they're all that falls in the period.
+pub spec fn has_right_pieces(
+  period: Period<Int>,
+  items: [Item<Int>],
+  weighting: Weighting,
+) -> Bool {
+  period.pieces.sum(piece => piece.value) == total_in(items, period.span, weighting)
     and every piece in period.pieces {
       0 <= piece.item < items.size
         and piece.value == exact_share(items[piece.item], piece.span, weighting)

@@ -38,19 +38,21 @@ proof fn neighbors_add_up(
   items: [Item<Int>],
   boundaries: [Int],
   weighting: Weighting,
+  step: Int,
   from: Int,
   to: Int,
 ) {
   require 0 <= from <= to <= periods.size, periods.size == boundaries.size - 1
   require every at, period in periods {
-    (period.value else 0) == total_in(items, Span(boundaries[at], boundaries[at + 1]), weighting)
+    (period.value else 0)
+      == stepped_in(items, Span(boundaries[at], boundaries[at + 1]), weighting, step)
   }
 
   claim periods[from..to].sum(period => period.value else 0)
-    == total_in(items, Span(boundaries[from], boundaries[to]), weighting)
+    == stepped_in(items, Span(boundaries[from], boundaries[to]), weighting, step)
 
   if from < to {
-    neighbors_add_up(periods, items, boundaries, weighting, from, to - 1)
+    neighbors_add_up(periods, items, boundaries, weighting, step, from, to - 1)
   }
 }
 
@@ -92,7 +94,7 @@ proof fn neighbors_add_up_for_item(
   require 0 <= from <= to <= periods.size, 0 <= index < items.size
   require can_be_passed(items, boundaries)
   require can_cut(items, boundaries), is_cut_of(periods, items, boundaries, weighting)
-  require every period in periods { has_right_total(period, items, weighting) }
+  require every period in periods { has_right_pieces(period, items, weighting) }
 
   claim periods[from..to].sum(period => amount_from(index, period.pieces))
     == exact_share(items[index], Span(boundaries[from], boundaries[to]), weighting)

@@ -1,0 +1,18 @@
+// Lemmas about steps.
+
+part of recut
+
+proof fn running_totals_are_exact(
+  spread: Totals,
+  items: [Item<Int>],
+  boundaries: [Int],
+  weighting: Weighting,
+) {
+  require boundaries.size > 0, are_totals_of(spread, items, boundaries, weighting)
+
+  claim every at in 0..boundaries.size {
+    spread.running_total(at) == total_before(items, boundaries[at], weighting)
+  } by {
+    neighbors_add_up(spread.periods, items, boundaries, weighting, 1, 0, at)
+  }
+}

@@ -224,9 +224,94 @@ pub proof fn elsewhere_changes_no_answer(
   // A call reads only weights that `bare` has, and `filled` has the same ones.
   prove keeps_weights(filled, bare)
 
-  totals_agree(amounts, boundaries, bare, filled)
+  totals_agree(amounts, boundaries, bare, filled, 1)
   averages_agree(readings, boundaries, bare, filled)
   labels_agree(names, boundaries, bare, filled)
+}
+
+// A step makes each known total a multiple of it, and moves every total by less than a step. It
+// changes nothing else, and lets no call succeed that would fail without it.
+pub proof fn step_only_rounds(
+  items: [Item<Int>],
+  boundaries: [Int],
+  weighting: Weighting,
+  step: Int,
+) {
+  require can_be_passed(items, boundaries), fits(step)
+
+  claim if totals(items, boundaries, weighting, step) returns spread {
+    totals(items, boundaries, weighting) returns exact and is_rounding_of(spread, exact, step)
+  }
+
+  if totals(items, boundaries, weighting, step) returns spread
+      and totals(items, boundaries, weighting) returns exact {
+    prove every at, period in spread.periods {
+      differs_only_in_total(period, exact.periods[at])
+        and is_rounded_total(period.value else 0, exact.periods[at].value else 0, step)
+    } by {
+      cuts_agree(period, exact.periods[at], items, weighting, weighting)
+      stepped_difference_is_close(
+        total_before(items, boundaries[at], weighting),
+        total_before(items, boundaries[at + 1], weighting),
+        step,
+      )
+    }
+
+    running_totals_are_exact(exact, items, boundaries, weighting)
+    neighbors_add_up(spread.periods, items, boundaries, weighting, step, 0, spread.periods.size)
+  }
+}
+
+// With any step that both calls share, fine periods still add up to a coarse one with the same
+// ends, and it's unknown exactly when they all are.
+pub proof fn fine_steps_add_up_to_coarse(
+  items: [Item<Int>],
+  weighting: Weighting,
+  step: Int,
+  coarse: [Int],
+  fine: [Int],
+  at: Int,
+  from: Int,
+  to: Int,
+) {
+  require 0 <= at < coarse.size - 1, 0 <= from <= to < fine.size
+  require coarse[at] == fine[from], coarse[at + 1] == fine[to]
+  require can_be_passed(items, coarse), can_be_passed(items, fine), fits(step)
+
+  claim if totals(items, coarse, weighting, step) returns large
+      and totals(items, fine, weighting, step) returns small {
+    (large.periods[at].value else 0) == small.periods[from..to].sum(period => period.value else 0)
+      and (large.periods[at].value is none)
+        == every period in small.periods[from..to] { period.value is none }
+  }
+
+  if totals(items, fine, weighting, step) returns small {
+    neighbors_add_up(small.periods, items, fine, weighting, step, from, to)
+    neighbors_are_unknown(small.periods, items, fine, weighting, from, to)
+  }
+}
+
+// With any step, if `totals` succeeds with a weighting that has no `elsewhere`, it succeeds with
+// any `elsewhere`, and gives the very same result.
+pub proof fn elsewhere_changes_no_stepped_total(
+  items: [Item<Int>],
+  boundaries: [Int],
+  step: Int,
+  stretches: [Stretch],
+  elsewhere: Int,
+  bare: Weighting,
+  filled: Weighting,
+) {
+  require can_be_passed(items, boundaries), fits(step)
+  require stretches.size <= Size.max_items(), fits(elsewhere)
+  require Weighting(stretches) returns without and identical(without, bare)
+  require Weighting(stretches, elsewhere) returns given and identical(given, filled)
+
+  claim if totals(items, boundaries, bare, step) returns answer {
+    identical(totals(items, boundaries, filled, step), answer)
+  }
+
+  totals_agree(items, boundaries, bare, filled, step)
 }
 
 // No estimated position is covered, each is within reach of an item that ended before it, and an
@@ -379,6 +464,26 @@ pub proof fn elsewhere_changes_no_accrual(
 // What the item at this index has among the pieces, which is 0 if none of them is from it.
 pub spec fn amount_from(index: Int, pieces: [Piece<Int>]) -> Int {
   pieces.sum(piece => if piece.item == index { piece.value } else { 0 })
+}
+
+pub spec fn is_rounding_of(spread: Totals, exact: Totals, step: Int) -> Bool {
+  -step < spread.before - exact.before < step
+    and -step < spread.after - exact.after < step
+    and spread.periods.size == exact.periods.size
+    and every at, period in spread.periods {
+      differs_only_in_total(period, exact.periods[at])
+        and is_rounded_total(period.value else 0, exact.periods[at].value else 0, step)
+    }
+}
+
+// Whether the total is a multiple of the step, is less than a step from the exact one, and doesn't
+// have the opposite sign.
+pub spec fn is_rounded_total(total: Int, exact: Int, step: Int) -> Bool {
+  step >= 1
+    and total % step == 0
+    and -step < total - exact < step
+    and (total <= 0 or exact > 0)
+    and (total >= 0 or exact < 0)
 }
 
 pub spec fn is_harmless(piece: EstimatedPiece, items: [Item<Int>], reach: Int) -> Bool {

@@ -1,6 +1,6 @@
 // Has claims that rest on the package's, so its release has to prove those again. It relies on each
-// public function, and on the laws about fine and coarse periods, `elsewhere`, overlaps and
-// estimates.
+// public function, and on the laws about fine and coarse periods, `elsewhere`, overlaps,
+// steps and estimates.
 import recut { Item, Period, Span, Stretch, Weighting }
 import time
 
@@ -85,6 +85,31 @@ fn in_halves(
   (recut.totals(bills, coarse, weighting), recut.totals(bills, fine, weighting))
 }
 
+fn dollars_in_halves(
+  bills: [Item<Int>],
+  weighting: Weighting,
+  coarse: [Int],
+  fine: [Int],
+) -> (recut.Totals, recut.Totals) {
+  require coarse.size == 2, fine.size == 3, coarse[0] == fine[0], coarse[1] == fine[2]
+  claim never panics
+  claim if succeeds {
+    (large, small) = result
+    (large.periods[0].value else 0) == small.periods[0..2].sum(period => period.value else 0)
+      and (large.periods[0].value else 0) % 100 == 0
+  }
+
+  proof {
+    recut.fine_steps_add_up_to_coarse(bills, weighting, 100, coarse, fine, 0, 0, 2)
+    recut.step_only_rounds(bills, coarse, weighting, 100)
+  }
+
+  (
+    recut.totals(bills, coarse, weighting, step: 100),
+    recut.totals(bills, fine, weighting, step: 100),
+  )
+}
+
 fn with_and_without_elsewhere(
   bills: [Item<Int>],
   cuts: [Int],
@@ -166,6 +191,7 @@ fn main() {
   weighting = heating(span)
   _ = costs([Item { span, value: 100 }], cuts, weighting)
   _ = in_halves([Item { span, value: 100 }], weighting, [0, 30], [0, 15, 30])
+  _ = dollars_in_halves([Item { span, value: 100 }], weighting, [0, 30], [0, 15, 30])
   _ = with_and_without_elsewhere([], [0, 30], [Stretch { span: Span(0, 30), weight: 2 }])
   _ = days_billed_twice([Item { span, value: 100 }], span, weighting)
   _ = accrued_in_halves([Item { span: Span(0, 9), value: 100 }], weighting, [0, 30], [0, 15, 30])

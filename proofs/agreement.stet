@@ -162,7 +162,7 @@ proof fn records_agree(
 
   running_totals_agree(items, boundaries, bare, filled)
   prove every at in 0..first.periods.size { identical(first.periods[at], second.periods[at]) } by {
-    period_totals_agree(first.periods[at], second.periods[at], items, bare, filled)
+    period_totals_agree(first.periods[at], second.periods[at], items, bare, filled, 1)
   }
 }
 

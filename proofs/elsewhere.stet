@@ -97,9 +97,10 @@ proof fn period_totals_agree(
   items: [Item<Int>],
   a: Weighting,
   b: Weighting,
+  step: Int,
 ) {
   require is_period_of(first, items, first.span, a), is_period_of(second, items, first.span, b)
-  require has_right_total(first, items, a), has_right_total(second, items, b)
+  require has_stepped_total(first, items, a, step), has_stepped_total(second, items, b, step)
   require agree_on(first.span, a, b)
   require every item in items {
     rounded_before(item, first.span.start, a) == rounded_before(item, first.span.start, b)
@@ -130,21 +131,27 @@ proof fn winners_agree<Label: Owned + Key>(
   prove weight_with(second, pieces, period, a) == weight_with(second, pieces, period, b)
 }
 
-proof fn totals_agree(items: [Item<Int>], boundaries: [Int], bare: Weighting, filled: Weighting) {
-  require can_be_passed(items, boundaries), keeps_weights(filled, bare)
+proof fn totals_agree(
+  items: [Item<Int>],
+  boundaries: [Int],
+  bare: Weighting,
+  filled: Weighting,
+  step: Int,
+) {
+  require can_be_passed(items, boundaries), keeps_weights(filled, bare), fits(step)
 
-  claim if totals(items, boundaries, bare) returns answer {
-    identical(totals(items, boundaries, filled), answer)
+  claim if totals(items, boundaries, bare, step) returns answer {
+    identical(totals(items, boundaries, filled, step), answer)
   }
 
-  if totals(items, boundaries, bare) returns answer {
+  if totals(items, boundaries, bare, step) returns answer {
     running_totals_agree(items, boundaries, bare, filled)
-    prove totals_fit(items, boundaries, filled)
-    if totals(items, boundaries, filled) returns other {
+    prove totals_fit(items, boundaries, filled) and steps_fit(items, boundaries, filled, step)
+    if totals(items, boundaries, filled, step) returns other {
       prove every at in 0..answer.periods.size {
         identical(answer.periods[at], other.periods[at])
       } by {
-        period_totals_agree(answer.periods[at], other.periods[at], items, bare, filled)
+        period_totals_agree(answer.periods[at], other.periods[at], items, bare, filled, step)
       }
     }
   }

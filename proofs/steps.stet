@@ -16,3 +16,9 @@ proof fn running_totals_are_exact(
     neighbors_add_up(spread.periods, items, boundaries, weighting, 1, 0, at)
   }
 }
+
+proof fn stepped_difference_is_close(start: Int, end: Int, step: Int) {
+  require step >= 1
+
+  claim is_rounded_total(stepped(end, step) - stepped(start, step), end - start, step)
+}

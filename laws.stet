@@ -249,16 +249,13 @@ pub proof fn step_only_rounds(
       differs_only_in_total(period, exact.periods[at])
         and is_rounded_total(period.value else 0, exact.periods[at].value else 0, step)
     } by {
-      cuts_agree(period, exact.periods[at], items, weighting, weighting)
+      only_totals_can_differ(period, exact.periods[at], items, weighting)
       stepped_difference_is_close(
         total_before(items, boundaries[at], weighting),
         total_before(items, boundaries[at + 1], weighting),
         step,
       )
     }
-
-    running_totals_are_exact(exact, items, boundaries, weighting)
-    neighbors_add_up(spread.periods, items, boundaries, weighting, step, 0, spread.periods.size)
   }
 }
 

@@ -77,6 +77,7 @@ fn in_halves(
   }
 
   proof {
+    // This shows that an importer can use the law, though the claim could do without it.
     recut.fine_adds_up_to_coarse(bills, weighting, coarse, fine, 0, 0, 2)
     recut.fine_pieces_add_up_to_coarse(bills, weighting, coarse, fine, 0, 0, 2, 0)
     recut.coarse_is_unknown_when_fine_are(bills, [], [], weighting, coarse, fine, 0, 0, 2)
@@ -101,6 +102,8 @@ fn dollars_in_halves(
 
   proof {
     recut.fine_steps_add_up_to_coarse(bills, weighting, 100, coarse, fine, 0, 0, 2)
+
+    // This shows that an importer can use the law, though the claim could do without it.
     recut.step_only_rounds(bills, coarse, weighting, 100)
   }
 

@@ -22,3 +22,19 @@ proof fn stepped_difference_is_close(start: Int, end: Int, step: Int) {
 
   claim is_rounded_total(stepped(end, step) - stepped(start, step), end - start, step)
 }
+
+proof fn only_totals_can_differ(
+  first: Period<Int>,
+  second: Period<Int>,
+  items: [Item<Int>],
+  weighting: Weighting,
+) {
+  require is_period_of(first, items, first.span, weighting),
+    has_right_pieces(first, items, weighting)
+  require is_period_of(second, items, first.span, weighting),
+    has_right_pieces(second, items, weighting)
+
+  claim differs_only_in_total(first, second)
+
+  cuts_agree(first, second, items, weighting, weighting)
+}

@@ -8,7 +8,8 @@ proof fn running_totals_are_exact(
   boundaries: [Int],
   weighting: Weighting,
 ) {
-  require boundaries.size > 0, are_totals_of(spread, items, boundaries, weighting)
+  require boundaries.size > 0, can_be_passed(items, boundaries)
+  require are_totals_of(spread, items, boundaries, weighting)
 
   claim every at in 0..boundaries.size {
     spread.running_total(at) == total_before(items, boundaries[at], weighting)

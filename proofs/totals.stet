@@ -43,6 +43,7 @@ proof fn neighbors_add_up(
   to: Int,
 ) {
   require 0 <= from <= to <= periods.size, periods.size == boundaries.size - 1
+  require can_be_passed(items, boundaries)
   require every at, period in periods {
     (period.value else 0)
       == stepped_in(items, Span(boundaries[at], boundaries[at + 1]), weighting, step)

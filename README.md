@@ -47,10 +47,10 @@ item, so one that's entered twice counts twice. To spot that, look at a period's
 
 | Call | What it gives |
 |-|-|
-| `totals(items, boundaries, weighting)` | `periods` with the sum of each item's share, and what falls `before` and `after` them. Values are Ints, so pass a Decimal's `.units`. |
+| `totals(items, boundaries, weighting, step)` | `periods` with the sum of each item's share, and what falls `before` and `after` them. Values are Ints, so pass a Decimal's `.units`. The step is optional. See [Steps](#steps). |
 | `averages(items, boundaries, weighting)` | Periods with the weighted mean of their F64 values. Gaps don't count. |
 | `labels(items, boundaries, weighting)` | Periods with the label that covers the most weight. A label is anything that can be a Map's key. |
-| `accruals(items, boundaries, look_back, reach, weighting)` | What `totals` gives, as `recorded`, and `periods` with an estimate for each one's gaps. See [Accruals](#accruals). |
+| `accruals(items, boundaries, look_back, reach, weighting)` | What `totals` gives with no step, as `recorded`, and `periods` with an estimate for each one's gaps. See [Accruals](#accruals). |
 | `Weighting(stretches, elsewhere)` | A whole-number weight of 0 or more for each stretch, and `elsewhere` for all other positions. If you leave out `elsewhere`, those have no weight, and `weight_of(span)` counts just the stretches. For "half as much", give the stretch 1 and `elsewhere` 2. Without a weighting, every position weighs 1. |
 | `days(first, last)` | The span of two `time.Date`s, with both included. |
 | `months(first, last)` | The boundaries of the `time.YearMonth`s from first through last. |
@@ -64,8 +64,8 @@ item, so one that's entered twice counts twice. To spot that, look at a period's
 
 A call fails, saying which input is at fault, for an empty or backward span, boundaries that are
 missing or don't rise, a negative weight, stretches that overlap, an average that isn't finite, a
-missing weight, or a total that doesn't fit in an Int. [NOTES.md](NOTES.md) has the rules for
-rounding, ties and weights of 0.
+step below 1, a missing weight, or a total that doesn't fit in an Int. [NOTES.md](NOTES.md) has the
+rules for rounding, ties and weights of 0.
 
 A weight is never guessed. Every call needs one for each position of each period, covered or not,
 and `totals` also needs one for each position of any item that has a boundary strictly inside it. So
@@ -78,6 +78,49 @@ your values: a thousand items of 1 over the same week all fall on its middle day
 Time and memory grow with the number of items, periods and pieces, and time by a logarithm more. A
 million items in a million periods take about two seconds a call, with a million stretches. A
 million that all overlap in one period take about as long.
+
+## Steps
+
+To report in whole dollars from bills in cents, give `totals` a step of 100. Each period's total is
+then a multiple of it, still in cents. Its pieces and coverage are the same as with no step.
+
+```stet
+import local/recut { Item, Span }
+
+fn main() {
+  bills = [Item { span: Span(0, 90), value: 3120 }]
+
+  spread = recut.totals(bills, [0, 30, 60, 90], step: 100)
+  for period in spread.periods {
+    total = period.value else continue
+    Console.print("from day {period.span.start}: {total}, for a piece of {period.pieces[0].value}")
+  }
+
+  Console.print("before: {spread.before}, after: {spread.after}")
+}
+```
+```text
+from day 0: 1000, for a piece of 1040
+from day 30: 1100, for a piece of 1040
+from day 60: 1000, for a piece of 1040
+before: 0, after: 20
+```
+
+It's the running total of all the items that's rounded. At each boundary, all that falls before it
+is rounded to the nearest multiple of the step, and a period gets the difference between its two
+ends. Here 1040, 2080 and 3120 become 1000, 2100 and 3100. Half a step goes up, even below 0, so 150
+becomes 200 and -150 becomes -100.
+
+- A period's total is less than one step from its total with no step, but isn't always the nearest
+  multiple. In return, days still add up to months, and no cent is lost.
+- `before` is the rounded running total at the first boundary, and `after` has the rest. So `after`
+  can hold a few cents, or a few below 0, where no bill comes after the periods.
+- An earlier bill can change which way a later period rounds. For two reports to agree, give both
+  the same items, weighting and step.
+
+A step below 1 fails with `StepTooSmall`, after bad boundaries and empty items, and ahead of a
+missing weight. Otherwise the call needs the same weights as with no step, and fails wherever that
+would. It also fails with `TooLarge` if a number that it would give doesn't fit in an Int.
 
 ## Accruals
 
@@ -145,12 +188,17 @@ Where items overlap, each basis also takes a step for every item that it cuts.
 ## What's proved
 
 Totals:
-- The periods' totals, `before` and `after` add up to exactly the items' totals.
-- Fine periods add up to the total of any coarse period with the same ends, for the same items and
-  weighting. Each item's fine pieces add up to its coarse piece too.
+- The periods' totals, `before` and `after` add up to exactly the items' totals, with any step.
+- Fine periods add up to the total of any coarse period with the same ends, for the same items,
+  weighting and step. Each item's fine pieces add up to its coarse piece too.
 - A piece's share is less than one unit from its exact proportion, and lies between 0 and its item's
-  value. A period's total is the sum of its pieces, so it may be off by up to a unit for each.
+  value. With no step, or a step of 1, a period's total is the sum of its pieces, so it may be off
+  by up to a unit for each.
 - A refund over the same span gets exactly the opposite of its bill's share.
+- A step rounds as described above. Each known period's total is a multiple of it, is less than one
+  step from the total with no step, and never has the opposite sign. `before` and `after` also move
+  by less than a step.
+- A step changes no piece and no coverage, and the same periods are unknown.
 
 Averages and labels:
 - An average lies between the lowest and the highest value that counts in its period, so it's
@@ -161,8 +209,8 @@ Averages and labels:
   broken as NOTES.md says.
 
 Accruals:
-- The recorded part is exactly what `totals` gives. No covered position is estimated, nor is one
-  before the earliest item or beyond the reach.
+- The recorded part is exactly what `totals` gives with no step. No covered position is estimated,
+  nor is one before the earliest item or beyond the reach.
 - Each period's gaps, pieces, bases, estimate and full total are as described above. A piece never
   has the opposite sign to its basis's total.
 - Fine periods' estimates add up to that of any coarse period with the same ends, and it has none
@@ -182,8 +230,8 @@ Totals, averages and labels:
 - If a call succeeds with a weighting that has no `elsewhere`, it gives the very same result with
   any `elsewhere`.
 - A call fails exactly for the reasons above, and the input that its error names is at fault. A
-  missing weight is the lowest one that's needed. It's reported after bad boundaries and empty
-  items, and ahead of a total that's too large.
+  missing weight is the lowest one that's needed. It's reported after bad boundaries, empty
+  items and a step below 1, and ahead of a total that's too large.
 - No integer sum or index goes out of range, and nothing panics but the check for NaN below.
 
 Weightings and dates:
@@ -222,12 +270,15 @@ calls that pass it.
 - That an average doesn't depend on the order of the items.
 - Which number `EstimateTooLarge` names if several are too large, and that the position it gives for
   a running estimate is a piece's end.
+- Which total `TooLarge` names if several are too large. It's proved that one that's too large with
+  no step comes ahead of one that's only too large once it's rounded.
 - The wording of the errors, that an average that isn't finite is reported ahead of a missing
   weight, and that each position weighs 1 if you leave out the weighting.
 
 Generated tests also compare the pieces, coverage, missing weights, accruals and all three kinds of
-value with models that go a position at a time. `days` and `months` are tried on every month of the
-years 0 to 9999, and [test/large.stet](test/large.stet) runs a million items through each call.
+value with models that go a position at a time, and steps with one that rounds each boundary by
+itself. `days` and `months` are tried on every month of the years 0 to 9999, and
+[test/large.stet](test/large.stet) runs a million items through each call.
 [test/importers.sh](test/importers.sh) adds the package to a new project, and there releases and
 runs a small program that makes all four calls. [slow/importers.sh](slow/importers.sh) does that for
 the demo and every program in importers/. It takes about two minutes, so `stet test --scripts`

@@ -194,17 +194,17 @@ Totals:
 - A piece's share is less than one unit from its exact proportion, and lies between 0 and its item's
   value. With no step, or a step of 1, a period's total is the sum of its pieces, so it may be off
   by up to a unit for each.
-- A refund over the same span gets exactly the opposite of its bill's share.
+- A full refund over the same span gets exactly the opposite of each of its bill's pieces. That's
+  not so of totals with a step: at 100, a bill of 150 alone gives 200, and its refund alone -100.
 - A step rounds as described above. Each known period's total is a multiple of it, is less than one
   step from the total with no step, and never has the opposite sign. `before` and `after` also move
   by less than a step.
 - A step changes no piece and no coverage, and the same periods are unknown.
 
 Averages and labels:
-- An average lies between the lowest and the highest value that counts in its period, so it's
-  finite, and a steady value comes back unchanged. It's the mean that was worked out from the
-  period's pieces, or the nearest of those values if that mean is outside them. Working it out is
-  only tested.
+- An average lies between the lowest and the highest value in its period, so it's finite, and a
+  steady value comes back unchanged. Pieces that weigh 0 are left out of that, unless they all do.
+  That it's the weighted mean is only tested.
 - A period's label is that of an item in it, and no other label covers more weight there. A tie is
   broken as NOTES.md says.
 
@@ -217,8 +217,6 @@ Accruals:
   exactly when they all have none.
 - Where both calls succeed, adding an item to the end of the list changes nothing, recorded or
   estimated, in a period that ends by that item's start.
-- If a call succeeds with a weighting that has no `elsewhere`, it gives the very same result with
-  any `elsewhere`.
 - A call fails exactly for the four kinds of reason above, in that order, and never panics. A
   missing weight is the lowest one that's needed, and the number that an error names doesn't fit.
 
@@ -227,8 +225,6 @@ Totals, averages and labels:
   there are none. So a coarse period is unknown exactly when all of its fine ones are.
 - Coverage counts each covered position once, and is complete exactly when the period has no gap.
 - A period's overlapped length is exactly the number of its positions that lie in two or more items.
-- If a call succeeds with a weighting that has no `elsewhere`, it gives the very same result with
-  any `elsewhere`.
 - A call fails exactly for the reasons above, and the input that its error names is at fault. A
   missing weight is the lowest one that's needed. It's reported after bad boundaries, empty
   items and a step below 1, and ahead of a total that's too large.
@@ -239,28 +235,32 @@ Weightings and dates:
   weights for its stretches alone, and other positions add nothing to a span's weight. It's refused
   exactly when a stretch is empty, a weight is negative or two stretches overlap, and its error
   names the input at fault.
+- If any of the four calls succeeds with a weighting that has no `elsewhere`, it gives the very same
+  result with any `elsewhere`.
 - `days` holds the dates from its first through its last, and no others.
 - The boundaries from `months` rise, and make one period of each month, from its first day through
   its last.
 
 The proofs stop in these places:
-- Those about `labels` are checked for the types in [importers/labels.stet](importers/labels.stet),
-  which include Int and Text. Those about unknown coarse periods and about any `elsewhere` are for
-  Text labels, and those about complete coverage and overlapped length are checked for Int values.
-- They take the standard library's claims as given, including how it numbers days. Those about
-  making a weighting, and about any `elsewhere`, also trust a claim of its sort that nothing
-  proves.
+- The rules for `labels` are proved for the seven types of label in
+  [importers/labels.stet](importers/labels.stet), which include Int and Text. Two are proved only
+  for Text: when a coarse period is unknown, and that `elsewhere` changes no result.
+- Coverage is proved to match a period's pieces for all three kinds of value. The rules that put
+  completeness and overlapped length in terms of the items are proved only for Int values.
+- The proofs rely on what the standard library claims, including how it numbers days. The rules
+  about making a weighting, and about `elsewhere`, also rely on a fact about its sorting that
+  nothing proves.
 - They don't cover running out of memory.
 
-Your own claims can rest on these, as those in [importers/claims.stet](importers/claims.stet) do. A
-module that says `must not panic` can't be released if it calls `totals`, `averages`, `labels` or
-`accruals`, so write `must only panic explicitly` there.
+Your own claims can rest on the proved rules, as those in
+[importers/claims.stet](importers/claims.stet) do. A module that says `must not panic` can't be
+released if it calls `totals`, `averages`, `labels`, `accruals`, `Weighting(…)` or `weight_of`, so
+write `must only panic explicitly` there.
 
 ## What's checked at run time
 
-That a mean isn't NaN is checked on every call, which panics if it is. The proof that an average
-lies among its values relies on that check, and the one that `elsewhere` changes no average is about
-calls that pass it.
+Every call of `averages` checks that no mean is NaN, and panics if one is. The proved rules about
+averages are for calls that pass that check.
 
 ## What's only tested
 

@@ -43,3 +43,80 @@ look-back and reach are 30 unless they're given.
    items of length 1 that each follow a gap of 1, one period over them all, and a look-back of 2n.
    It takes 4 s for n = 10,000 and 54 s for 40,000, against 0.04 s with a look-back of 30.
    README.md names this cost, and one account is unlikely to meet it. Is it worth making faster?
+
+## 2027-01-08, of 88370e8
+
+One bug was found. It stops a release, and gives no wrong answer.
+
+### Bug: a program can't be released if its type of label has a claim
+
+Run `stet new . tool empty` and `stet add PATH/TO/THIS/FOLDER local/recut`, put this in
+src/main.stet, and run `stet release`.
+
+```stet
+import local/recut { Item, Span }
+
+type Band { low: Int, high: Int }
+  claim @low <= @high
+
+fn main() {
+  band = Band { low: 1, high: 2 }
+  periods = recut.labels([Item { span: Span(0, 30), value: band }], [0, 30])
+  Console.print("{periods[0].value == some(band)}")
+}
+```
+
+**The right answer** is a release that prints `true`. Rule 8 of NOTES.md says that an importer can
+be released "whatever its type of label", unless it says `must not panic`, which this one doesn't.
+README.md says that a label is anything that can be a Map's key.
+
+**What it did** was to fail inside the package, and build nothing:
+
+```text
+deps/local.recut/cutting.stet:90:15: error: unproved: This call may not satisfy a `require` clause,
+and `must only panic explicitly` covers it. This is in package `local/recut`. Its author needs to
+fix it.
+```
+
+- Nothing warns before the release. `stet run` prints `true`, and the importer's `stet build`,
+  `stet prove --thorough` and `stet test --thorough` pass.
+- It fails in the same way for `Band?`, `List<Band>`, `(Int, Band)` and a record that holds a Band,
+  and for records whose claim is `@low >= 0` or `@name.size > 0`.
+- It's released if the claim is left out or written as a `where`, or if the label is a variant with
+  a case that holds a Band.
+
+### What else was tried
+
+This review looked where the last one didn't, again from projects that had added the package.
+- 23 other types of label were released, including dates, Decimals, UUIDs, big integers, a tree and
+  a record of 40 fields. Ten of them had claims that rest on those of `labels`. Claims about
+  the completeness of labels and the overlapped length of averages were released too.
+- A server that makes all four calls was released, and answered rightly. 200 tasks that share a
+  weighting gave the same accruals and labels as a loop.
+- A package that imports this one was released for Python, JavaScript and Wasm. The three agreed to
+  the bit on 40,000 cases through all four calls, with numbers near 2^31, 2^53 and 2^63.
+- 200,000 averages were built to be hard: up to 40 values that each cancel what the others left, or
+  sums that round by nearly half a float. All were within two floats of the exact mean, and
+  shuffling changed none of 20,000. Four million values of the largest size and weight came out
+  right too.
+- Time and memory grew as README.md says. 36 million pieces took 4 s and 2 GB, and a million tied
+  labels took under a second, as did 800,000 small calls that share a million stretches.
+
+### For the owner to decide
+
+These follow the rules as they're written, and are besides the last review's five. The worst is
+first.
+
+1. **A bill for a stretch of weight 0 is accrued as if the other days had cost it.** Take 2900 over
+   0 to 29 and 100 over 29 to 30, a weight of 0 over 0 to 29 and 1 elsewhere, boundaries 30 and 60,
+   and a look-back and reach of 30. The full total is 90000, from a basis that's wholly covered. If
+   day 29 weighs 0 too, it's 3000. Should a bill that weighs nothing count toward a basis that
+   weighs something?
+2. **A bill that's canceled by a credit note makes what follows 0, and not unknown.** 3000 over 0 to
+   30, with boundaries 30, 60 and 90, a look-back of 30 and a reach of 60, gives full totals of 3000
+   and 3000. Add 3000 and -3000, both over 30 to 60, and they're 0 and 0 until the bill is sent
+   again. Should README.md say to leave out such a pair, as it does for one-off charges?
+3. **Many like bills make a steady cost look uneven, even in cents.** 10,000 bills of 99 over 0 to
+   30, cut into days, give 30000 on 21 days and 40000 on the other nine, where each day's exact
+   share is 33000. The owner has decided that each item is rounded by itself, and README.md warns of
+   it, but by items of 1. Is a day that's 21% too high acceptable for an ordinary price?

@@ -87,7 +87,9 @@ internal fn slots<Value: Owned>(items: [Item<Value>], boundaries: [Int]) -> List
 
   check_cuts(items, boundaries)
 
-  var found = List.filled_by(boundaries.size - 1, at => {
+  // An importer's release can't always learn this from `check_cuts`, which is generic.
+  count = Size.of(boundaries.size - 1) else panic("there's at least one boundary")
+  var found = List.filled_by(count, at => {
     Slot { span: Span(boundaries[at], boundaries[at + 1]), items: [] }
   })
 

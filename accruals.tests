@@ -62,6 +62,37 @@ test "an estimate goes by weight, or by length if its basis weighs nothing" {
   expect accrued.periods[0].pieces[0].basis.covered_weight == in_bill * 31
 }
 
+test "a basis's total leaves out the pieces that weigh 0, unless they all do" {
+  (bills, cuts) = ([item(0, 29, 2900), item(29, 30, 100)], [30, 60])
+  one_open_day = Weighting([stretch(0, 29, 0)], elsewhere: 1)
+  accrued = accruals(bills, cuts, 30, 30, one_open_day)
+  expect working(accrued.periods[0]) == [(Span(30, 60), 3000, Span(0, 30), 100, 1)]
+  expect accrued.periods[0].pieces[0].basis.covered_length == 30
+  expect accrued.periods[0].full_total == 3000 and accrued.recorded.before == 3000
+
+  closed = accruals(bills, cuts, 30, 30, Weighting([stretch(0, 30, 0)], elsewhere: 1)).periods[0]
+  expect closed.pieces[0].basis.total == 3000 and closed.full_total == 3000
+
+  // All of a single bill falls on its one day that has weight.
+  expect accruals([item(0, 30, 3000)], cuts, 30, 30, one_open_day).periods[0].full_total == 90000
+}
+
+test "a piece that weighs 0 is left out where the basis cuts it and others overlap it" {
+  bills = [item(0, 20, 2000), item(15, 25, 500), item(20, 30, 300)]
+  accrued = accruals(bills, [30, 40, 60], 20, 30, Weighting([stretch(0, 20, 0)], elsewhere: 1))
+  expect working(accrued.periods[0]) == [(Span(30, 40), 800, Span(10, 30), 800, 10)]
+  expect accrued.periods[0].pieces[0].basis.covered_length == 20
+  expect estimates(accrued) == [800, 1600]
+}
+
+test "it's the total that the basis shows that must fit in an Int" {
+  (cuts, weighting) = ([0, 1, 2, 3, 4], Weighting([stretch(0, 1, 0)], elsewhere: 1))
+  expect estimates(accruals([item(0, 1, most), item(1, 3, 10)], cuts, 3, 1, weighting))[3] == 5
+
+  bills = [item(0, 1, -most), item(1, 2, most), item(2, 3, most)]
+  expect accruals(bills, cuts, 3, 1, weighting) fails EstimateTooLarge.basis_total(3)
+}
+
 test "weights are needed for a piece's gap and basis, and for a bill that the basis cuts" {
   bills = [item(-40, -20, 600), item(-20, -10, 400)]
   weighting = Weighting([stretch(-20, 10, 1)])

@@ -17,8 +17,8 @@ None. The owner's answers to the earlier ones are under "Decided by the owner" b
    within three floats of the nearest one to the true mean, whatever the size of its values and
    weights.
 7. A period's label is the one that covers most of it.
-8. A program that imports the package can be released, whatever its type of label, and its own
-   claims can rest on the package's. The exception is one that says `must not panic`.
+8. A program that imports the package can be released, whatever its type of label claims, and its
+   own claims can rest on the package's. The exception is one that says `must not panic`.
 9. No answer rests on a weight that I didn't give: if a call succeeds with a weighting that has no
    `elsewhere`, it gives the very same result with any `elsewhere`.
 10. A period's overlapped length is exactly the number of its positions that lie in two or more
@@ -31,6 +31,8 @@ None. The owner's answers to the earlier ones are under "Decided by the owner" b
 14. With a step, each known period's total is a multiple of it, and less than one step from the
     total with no step.
 15. A step changes no piece and no coverage.
+16. Every estimate follows from the basis that's shown with it. None rests on a piece that weighs 0
+    beside one that weighs more.
 
 ## Other rules
 
@@ -62,8 +64,8 @@ None. The owner's answers to the earlier ones are under "Decided by the owner" b
 - A gap is a longest run of positions that no item covers, wherever the boundaries fall. Its first
   positions, as many as the reach, are estimated, unless it comes before the earliest item.
 - A gap's basis is the positions just before it, as many as the look-back, but none before the
-  earliest item's start. It has the total and covered weight that `totals` would give it as a
-  period.
+  earliest item's start. It has the coverage that `totals` would give it as a period. Its total is
+  that of its recorded pieces, leaving out those that weigh 0 unless they all do.
 - The running estimate at a position is the basis's total, times the weight from the gap's start up
   to there, divided by the basis's covered weight. It's rounded to the nearest unit, with halves
   going away from 0, and a piece gets the difference between its ends. If the covered weight is 0,

@@ -1,4 +1,4 @@
-import ./helpers { Length, Position, Scene, is_in, item, positions, stretch }
+import ./helpers { Length, Position, Scene, SmallWeight, is_in, item, positions, stretch }
 
 const most = Int.max_value()
 const least = Int.min_value()
@@ -207,6 +207,12 @@ fn Account.items(self, scale: Int = 1) -> List<Item<Int>> {
   })
 }
 
+// Gives about half of the positions a weight of 0, so that whole pieces and bases often weigh 0.
+fn Account.often_closed(self) -> Account {
+  weights = positions(Span(-12, 24)).map(at => SmallWeight(@scene.weigh([at]) * (at & 2) / 2))
+  Account { ..self, scene: Scene { ..@scene, weights } }
+}
+
 fn Account.accrue(self, items: [Item<Int>], boundaries: [Int]) -> Accruals {
   accruals(items, boundaries, @look_back, @reach, @scene.weighting())
 }
@@ -222,6 +228,24 @@ test "estimates never mix with records" (account: Account) {
   for piece in accrued.periods.flat_map(period => period.pieces) {
     expect not positions(piece.span).any(position => is_billed(position, items))
   }
+}
+
+test "what's billed for days of weight 0 changes no estimate whose basis has weight" (
+  account: Account,
+  other_value: i8,
+) {
+  (items, cuts) = (account.items(), account.scene.boundaries())
+  repriced = items.map(bill => {
+    if account.scene.weigh(positions(bill.span)) > 0 { return bill }
+    Item { ..bill, value: Int(other_value) }
+  })
+
+  expect weighted_pieces(account.accrue(repriced, cuts))
+    == weighted_pieces(account.accrue(items, cuts))
+}
+
+fn weighted_pieces(accrued: Accruals) -> List<EstimatedPiece> {
+  accrued.periods.flat_map(period => period.pieces).filter(piece => piece.basis.covered_weight > 0)
 }
 
 test "estimated days add up to any coarser periods" (account: Account) {
@@ -274,7 +298,10 @@ fn Account.model_pieces(self, period: Span) -> List<ModelPiece> {
 // Each item is passed by itself, so that the sum can be too large for an Int.
 fn Account.model_total(self, items: [Item<Int>], span: Span) -> i128 {
   weighting = @scene.weighting()
-  items.sum(bill => i128(totals([bill], [span.start, span.end], weighting).periods[0].value else 0))
+  pieces =
+    items.flat_map(bill => totals([bill], [span.start, span.end], weighting).periods[0].pieces)
+  all_weigh_0 = pieces.all(piece => piece.weight == 0)
+  pieces.filter(piece => piece.weight > 0 or all_weigh_0).sum(piece => i128(piece.value))
 }
 
 fn Account.model_running(self, items: [Item<Int>], basis: Span, position: Int) -> i128 {
@@ -343,7 +370,8 @@ fn Account.model_period(self, items: [Item<Int>], index: Int, period: Period<Int
   accrual
 }
 
-test "a call gives what the model does, or names the same number as too large" (account: Account) {
+test "a call gives what the model does, or names the same number as too large" (drawn: Account) {
+  account = each(drawn, drawn.often_closed())
   (items, cuts) = (account.items(scale: each(1, most / 128)), account.scene.boundaries())
   expected = account.model(items) catch wanted {
     _ = account.accrue(items, cuts) catch error {

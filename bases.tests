@@ -4,7 +4,7 @@ fn measured(spans: [Span], items: [Item<Int>], weighting: Weighting) -> List<Bas
   measure_bases(spans, items, merged(items.map(each => each.span)).runs, weighting)
 }
 
-test "a basis has what `totals` gives it as a period" (
+test "a basis has the coverage that it would as a period, and the total of the pieces that count" (
   scene: Scene<i32>,
   ends: List<Position>,
   look_back: u8,
@@ -16,7 +16,9 @@ test "a basis has what `totals` gives it as a period" (
   expected = spans.map(span => {
     period = totals(items, [span.start, span.end], scene.weighting()).periods[0]
     Coverage { covered_length, covered_weight, .. } = period.coverage
-    Basis { span, total: period.value else 0, covered_length, covered_weight }
+    weighty = period.pieces.filter(piece => piece.weight > 0)
+    total = if weighty.is_empty() { period.value else 0 } else { weighty.sum(piece => piece.value) }
+    Basis { span, total, covered_length, covered_weight }
   })
 
   expect measured(spans, items, scene.weighting()) == expected

@@ -338,13 +338,20 @@ pub proof fn estimates_stay_in_gaps(
   }
 }
 
-// A basis has the total and the coverage that `totals` gives a period with the same span.
+// A basis has the coverage that `totals` gives a period with the same span. Its total is that of
+// the period's pieces, leaving out those that weigh 0 unless they all do.
 pub proof fn basis_matches_period(period: Period<Int>, items: [Item<Int>], weighting: Weighting) {
   require period.span.start < period.span.end, is_period_of(period, items, period.span, weighting)
   require has_right_total(period, items, weighting)
 
   spec basis = exact_basis(period.span.start, period.span.end, items, weighting)
-  claim basis.total == (period.value else 0)
+  claim basis.total
+    == if every piece in period.pieces { piece.weight == 0 } {
+      period.value else 0
+    } else {
+      period.pieces.sum(piece => if piece.weight == 0 { 0 } else { piece.value })
+    }
+
   claim basis.covered_length == period.coverage.covered_length
   claim basis.covered_weight == period.coverage.covered_weight
 

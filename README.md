@@ -160,16 +160,18 @@ so a connection fee would be accrued again, and another account's bill would hid
 
 A gap is a longest run of positions that no item covers, wherever the boundaries fall. Only its
 first `reach` positions are estimated, and the gap before the earliest item never is. Its basis is
-the `look_back` positions just before it, but none before the earliest item's start. The running
-estimate at a position is the basis's total, times the weight from the gap's start up to there,
-divided by the basis's covered weight. That's rounded, and a piece gets the difference between its
-two ends. If the basis's covered weight is 0, plain length takes the place of weight.
+the `look_back` positions just before it, but none before the earliest item's start. The basis's
+total is that of its recorded pieces, leaving out those that weigh 0 unless they all do.
+
+The running estimate at a position is the basis's total, times the weight from the gap's start up to
+there, divided by the basis's covered weight. That's rounded, and a piece gets the difference
+between its two ends. If the basis's covered weight is 0, plain length takes the place of weight.
 
 | An accrual's field | What it holds |
 |-|-|
 | `span` | Its period's start and end. |
 | `gaps` | The gaps, cut to the period, in order. |
-| `pieces` | One for each gap that has estimated positions in the period, in order, with its `span`, `amount` and `basis`. A basis has a `span`, and the `total`, `covered_weight` and `covered_length` that `totals` would give it as a period. |
+| `pieces` | One for each gap that has estimated positions in the period, in order, with its `span`, `amount` and `basis`. A basis has a `span` and a `total`, and the `covered_weight` and `covered_length` that `totals` would give it as a period. |
 | `estimate` | The sum of the pieces, or none if there are none. |
 | `full_total` | What's recorded plus what's estimated. It's none, for unknown, unless each position is covered or estimated. |
 

@@ -3,7 +3,8 @@
 
 part of recut
 
-// The positions just before a gap, with what `totals` would give them as a period.
+// The positions just before a gap, with the coverage that `totals` would give them as a period. The
+// total is that of its pieces, leaving out those that weigh 0 unless they all do.
 pub data Basis { span: Span, total: Int, covered_length: i128, covered_weight: i128 }
 
 // `runs` holds the positions that the items cover. The spans' starts are in order, as are their
@@ -23,12 +24,14 @@ fn measure_bases(
 
   claim if fails EstimateTooLarge(error) {
     error is :basis_total(end) and any span in spans {
-      span.end == end and not fits(total_in(items, span, weighting))
+      span.end == end and not fits(exact_basis(span.start, span.end, items, weighting).total)
     }
   }
 
-  before_starts = totals_before(items, spans.map(span => span.start), weighting)
-  before_ends = totals_before(items, spans.map(span => span.end), weighting)
+  // A piece that weighs 0 has a share only if its whole item weighs 0.
+  weightless = items.filter(item => weighting.weight_of(item.span) == 0)
+  weightless_totals = totals_in(weightless, spans, weighting)
+  recorded_totals = totals_in(items, spans, weighting)
   even = Weighting.even()
   lengths = covered_weights(spans, runs, even)
   weights = covered_weights(spans, runs, weighting)
@@ -40,11 +43,25 @@ fn measure_bases(
     }
 
     proof runs_cover_as_items_do(runs, items, span.start, span.end, weighting, even)
-    total = Int.of(before_ends[at] - before_starts[at]) else fail :basis_total(span.end)
+    left_out = if weights[at] == 0 { 0 } else { weightless_totals[at] }
+    total = Int.of(recorded_totals[at] - left_out) else fail :basis_total(span.end)
     bases.push(Basis { span, total, covered_length: lengths[at], covered_weight: weights[at] })
   }
 
   bases
+}
+
+// Returns how much of the items' values falls in each span.
+fn totals_in(items: [Item<Int>], spans: [Span], weighting: Weighting) -> List<i128> {
+  proved require move_forward(spans), every item in items { item.span.start < item.span.end }
+  claim result.size == spans.size
+  claim every at, sum in result {
+    sum == total_in(items, spans[at], weighting) and is_sum_of(sum, 2 * items.size)
+  }
+
+  before_starts = totals_before(items, spans.map(span => span.start), weighting)
+  before_ends = totals_before(items, spans.map(span => span.end), weighting)
+  List.filled_by(spans.size, at => before_ends[at] - before_starts[at])
 }
 
 // Returns how much of the items' values falls before each position. The positions are in order.
@@ -165,17 +182,30 @@ pub spec fn exact_basis(
   weighting: Weighting,
 ) -> ExactBasis {
   positions = range_list(start, end)
+  covered_weight = positions.sum(position => if is_covered(position, items) {
+    weighting.weight_at(position)
+  } else {
+    0
+  })
+
   ExactBasis {
     start,
     end,
-    total: total_before(items, end, weighting) - total_before(items, start, weighting),
-    covered_length: positions.count(position => is_covered(position, items)),
-    covered_weight: positions.sum(position => if is_covered(position, items) {
-      weighting.weight_at(position)
+    total: if covered_weight == 0 {
+      total_before(items, end, weighting) - total_before(items, start, weighting)
     } else {
-      0
-    }),
+      items.sum(item => weighted_share(item, start, end, weighting))
+    },
+    covered_length: positions.count(position => is_covered(position, items)),
+    covered_weight,
   }
+}
+
+// The share of the item's piece from start to end, or 0 if that piece weighs 0.
+spec fn weighted_share(item: Item<Int>, start: Int, end: Int, weighting: Weighting) -> Int {
+  (from, to) = (max(item.span.start, start), min(item.span.end, end))
+  if from >= to or weighting.exact_weight(Span(from, to)) == 0 { return 0 }
+  exact_share(item, Span(from, to), weighting)
 }
 
 pub spec fn is_covered(position: Int, items: [Item<Int>]) -> Bool {

@@ -93,6 +93,42 @@ test "it's the total that the basis shows that must fit in an Int" {
   expect accruals(bills, cuts, 3, 1, weighting) fails EstimateTooLarge.basis_total(3)
 }
 
+test "a gap isn't estimated from a basis with neither weight nor total" {
+  (bills, weighting) = ([item(0, 30, 2300)], Weighting([stretch(23, 30, 0)], elsewhere: 1))
+  expect accruals(bills, [30, 60], 7, 30, weighting).periods == [
+    Accrual {
+      span: Span(30, 60),
+      gaps: [Span(30, 60)],
+      pieces: [],
+      estimate: none,
+      full_total: none,
+    },
+  ]
+
+  partly_billed = accruals(bills, [0, 45], 7, 30, weighting)
+  expect figures(partly_billed) == [(2300, none, none)]
+  expect partly_billed.periods[0].gaps == [Span(30, 45)]
+
+  // The gaps on either side of such a one are still estimated.
+  between = accruals([item(-10, -5, 50), item(35, 40, 100)] + bills, [-10, 45], 7, 30, weighting)
+  expect between.periods[0].pieces.map(piece => piece.span) == [Span(-5, 0), Span(40, 45)]
+  expect figures(between) == [(2450, 150, none)]
+}
+
+test "a basis with either weight or a total still gives an estimate" {
+  weighting = Weighting([stretch(23, 30, 0)], elsewhere: 1)
+  expect figures(accruals([item(0, 30, 2300)], [30, 60], 8, 30, weighting)) == [(none, 3000, 3000)]
+  expect figures(accruals([item(23, 30, 70)], [30, 60], 7, 30, weighting)) == [(none, 300, 300)]
+  expect figures(accruals([item(0, 30, 0)], [30, 60], 7, 30)) == [(none, 0, 0)]
+}
+
+test "a gap that its basis says nothing about still needs its weights" {
+  weighting = Weighting([stretch(0, 23, 1), stretch(23, 30, 0), stretch(40, 60, 1)])
+  expect accruals([item(0, 30, 2300)], [40, 60], 7, 30, weighting) fails MissingWeight {
+    position: 30,
+  }
+}
+
 test "weights are needed for a piece's gap and basis, and for a bill that the basis cuts" {
   bills = [item(-40, -20, 600), item(-20, -10, 400)]
   weighting = Weighting([stretch(-20, 10, 1)])

@@ -31,8 +31,8 @@ None. The owner's answers to the earlier ones are under "Decided by the owner" b
 14. With a step, each known period's total is a multiple of it, and less than one step from the
     total with no step.
 15. A step changes no piece and no coverage.
-16. Every estimate follows from the basis that's shown with it. None rests on a piece that weighs 0
-    beside one that weighs more.
+16. Every estimate follows from the basis that's shown with it. None rests on a basis with neither
+    weight nor total, or on a piece that weighs 0 beside one that weighs more.
 
 ## Other rules
 
@@ -62,7 +62,8 @@ None. The owner's answers to the earlier ones are under "Decided by the owner" b
 - The limit on `must not panic` in rule 8 is accepted.
 - A steady -0.0 averages to 0.0.
 - A gap is a longest run of positions that no item covers, wherever the boundaries fall. Its first
-  positions, as many as the reach, are estimated, unless it comes before the earliest item.
+  positions, as many as the reach, are estimated, unless it comes before the earliest item, or its
+  basis's covered weight and total are both 0. It's listed as a gap either way.
 - A gap's basis is the positions just before it, as many as the look-back, but none before the
   earliest item's start. It has the coverage that `totals` would give it as a period. Its total is
   that of its recorded pieces, leaving out those that weigh 0 unless they all do.
@@ -72,7 +73,8 @@ None. The owner's answers to the earlier ones are under "Decided by the owner" b
   plain length takes the place of weight in both the basis and the gap.
 - A period's full total is unknown unless each of its positions is covered or estimated.
 - `accruals` needs the weights that `totals` does. For each estimated piece, it also needs those
-  from its gap's start to its end, and those that `totals` would need for its basis as a period.
+  from its gap's start to its end, and those that `totals` would need for its basis as a period. A
+  gap whose basis has neither weight nor total needs them just as if it were estimated.
 - `accruals` reports bad boundaries and empty items, then a look-back below 1, then a reach below 1,
   then the lowest missing weight, and then a number that doesn't fit in an Int. That can only be a
   recorded total, a piece's basis total, the running estimate at a piece's end, or a period's

@@ -266,6 +266,13 @@ test "estimates never mix with records" (account: Account) {
   }
 }
 
+test "no estimate rests on a basis with neither weight nor total" (drawn: Account) {
+  account = drawn.often_closed()
+  for period in account.accrue(account.items(), account.scene.boundaries()).periods {
+    expect period.pieces.all(piece => piece.basis.covered_weight > 0 or piece.basis.total != 0)
+  }
+}
+
 test "what's billed for days of weight 0 changes no estimate whose basis has weight" (
   account: Account,
   other_value: i8,
@@ -313,7 +320,7 @@ test "an item changes nothing in the periods that end by its start" (
 // The model goes a position at a time, from the ticket's words. Its numbers are i128s.
 data ModelPiece { span: Span, basis: Span }
 
-fn Account.model_pieces(self, period: Span) -> List<ModelPiece> {
+fn Account.model_reached(self, period: Span) -> List<ModelPiece> {
   items = @items()
   var pieces = List<ModelPiece>()
   for position in positions(period) {
@@ -329,6 +336,13 @@ fn Account.model_pieces(self, period: Span) -> List<ModelPiece> {
   }
 
   pieces
+}
+
+fn Account.model_pieces(self, items: [Item<Int>], period: Span) -> List<ModelPiece> {
+  @model_reached(period).filter(piece => {
+    covered = positions(piece.basis).filter(at => is_billed(at, items))
+    @scene.weigh(covered) != 0 or @model_total(items, piece.basis) != 0
+  })
 }
 
 // Each item is passed by itself, so that the sum can be too large for an Int.
@@ -356,7 +370,7 @@ fn Account.model_running(self, items: [Item<Int>], basis: Span, position: Int) -
 // Fails with the first number that's too large, in the order that NOTES.md gives.
 fn Account.model(self, items: [Item<Int>]) -> Accruals {
   recorded = totals(items, @scene.boundaries(), @scene.weighting())
-  all = recorded.periods.flat_map(period => @model_pieces(period.span))
+  all = recorded.periods.flat_map(period => @model_pieces(items, period.span))
   if all.first_where(piece => Int.of(@model_total(items, piece.basis)) is none) is some(piece) {
     fail EstimateTooLarge.basis_total(piece.basis.end)
   }
@@ -373,7 +387,7 @@ fn Account.model(self, items: [Item<Int>]) -> Accruals {
 }
 
 fn Account.model_period(self, items: [Item<Int>], index: Int, period: Period<Int>) -> Accrual {
-  pieces = @model_pieces(period.span).map(piece => {
+  pieces = @model_pieces(items, period.span).map(piece => {
     covered = positions(piece.basis).filter(at => is_billed(at, items))
     basis = Basis {
       span: piece.basis,
@@ -436,7 +450,7 @@ test "accruals names the lowest weight that's missing, or else `elsewhere` chang
   cuts = account.scene.boundaries().map(cut => cut + shift)
   var needed = weighed_by_totals(items, cuts)
   for at in 1..cuts.size {
-    for piece in account.model_pieces(Span(cuts[at - 1], cuts[at])) {
+    for piece in account.model_reached(Span(cuts[at - 1], cuts[at])) {
       needed += positions(Span(piece.basis.end, piece.span.end))
       needed += weighed_by_totals(items, [piece.basis.start, piece.basis.end])
     }

@@ -311,8 +311,8 @@ pub proof fn elsewhere_changes_no_stepped_total(
   totals_agree(items, boundaries, bare, filled, step)
 }
 
-// No estimated position is covered, each is within reach of an item that ended before it, and an
-// estimate never has the opposite sign to its basis's total.
+// No estimated position is covered, and each is within reach of an item that ended before it. An
+// estimate's basis has some weight or some total, and it never has the opposite sign to that total.
 pub proof fn estimates_stay_in_gaps(
   items: [Item<Int>],
   boundaries: [Int],
@@ -495,6 +495,7 @@ pub spec fn is_harmless(piece: EstimatedPiece, items: [Item<Int>], reach: Int) -
     and (any item in items {
       item.span.end <= piece.span.start and piece.span.end <= item.span.end + reach
     })
+    and (piece.basis.covered_weight > 0 or piece.basis.total != 0)
     and (piece.amount <= 0 or piece.basis.total > 0)
     and (piece.amount >= 0 or piece.basis.total < 0)
 }

@@ -165,7 +165,8 @@ total is that of its recorded pieces, leaving out those that weigh 0 unless they
 
 The running estimate at a position is the basis's total, times the weight from the gap's start up to
 there, divided by the basis's covered weight. That's rounded, and a piece gets the difference
-between its two ends. If the basis's covered weight is 0, plain length takes the place of weight.
+between its two ends. If the basis's covered weight is 0, plain length takes the place of weight. If
+its total is 0 too, the gap isn't estimated at all, though it's still listed as a gap.
 
 | An accrual's field | What it holds |
 |-|-|
@@ -179,7 +180,8 @@ The call's failures are reported in this order:
 1. `CutError`, for bad boundaries and empty items.
 2. `TooShort`, for a `look_back` below 1, and then a `reach` below 1.
 3. `MissingWeight`. Besides the weights that `totals` needs, each piece needs those from its gap's
-   start to its own end, and those that `totals` would need for its basis as a period.
+   start to its own end, and those that `totals` would need for its basis as a period. A gap whose
+   basis has neither weight nor total needs them just as if it were estimated.
 4. `TooLarge`, for a recorded total that doesn't fit in an Int, and then `EstimateTooLarge`, for a
    piece's `basis_total`, the `running_estimate` at its end, or a period's `estimate` or
    `full_total`.

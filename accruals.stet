@@ -48,7 +48,8 @@ EstimateTooLarge is Shown {
 }
 
 // Gives what `totals` does, and beside it estimates the first `reach` positions of each gap, from
-// the `look_back` positions before that gap. The gap before the earliest item isn't estimated.
+// the `look_back` positions before that gap. The gap before the earliest item isn't estimated, nor
+// is one whose basis has neither weight nor total.
 pub fn accruals(
   items: [Item<Int>],
   boundaries: [Int],
@@ -106,7 +107,7 @@ pub fn accruals(
 
   runs = merged(items.map(item => item.span)).runs
   all = span_of_periods(boundaries)
-  reached = spans_to_estimate(runs, all, reach)
+  reached = spans_in_reach(runs, all, reach)
   proof heads_are_reached(reached, runs, all, terms)
   looked_at = reached.map(span => basis_span(span.start, runs[0].start, look_back))
   proof spans_are_looked_at(looked_at, reached, all, terms)
@@ -142,9 +143,9 @@ pub fn accruals(
   Accruals { recorded, periods }
 }
 
-// Returns a span for each gap that has estimated positions in the periods. It runs from the gap's
-// own start, which may come before the periods, to the last of those positions.
-fn spans_to_estimate(runs: [Span], periods: Span, reach: Int) -> List<Span> {
+// Returns a span for each gap that has positions within reach in the periods. It runs from the
+// gap's own start, which may come before the periods, to the last of those positions.
+fn spans_in_reach(runs: [Span], periods: Span, reach: Int) -> List<Span> {
   proved require are_apart(runs), reach >= 1
   claim are_apart(result)
   claim every span in result { is_head_of_gap(span, runs, periods, reach) }
@@ -226,6 +227,9 @@ fn estimate_pieces(
 
     if reached[at].start >= period.end { break }
     (span, basis) = (reached[at].intersection(period), bases[at])
+
+    // Such a basis says nothing about what its gap costs, so 0 would be a guess.
+    if basis.covered_weight == 0 and basis.total == 0 { continue }
     proof estimate_moves_away(basis.exact(), span.start, span.end, weighting)
     last = basis.running_estimate(span.end, weighting) else fail :running_estimate(span.end)
     first = basis.running_estimate(span.start, weighting)
@@ -308,9 +312,13 @@ fn accrue(at: Int, period: Period<Int>, take pieces: List<EstimatedPiece>, runs:
 pub spec data Terms { items: [Item<Int>], look_back: Int, reach: Int, weighting: Weighting }
 
 // Whether the position is in a gap, and within reach of an item's end.
-pub spec fn Terms.is_estimated(self, position: Int) -> Bool {
+pub spec fn Terms.is_reached(self, position: Int) -> Bool {
   not is_covered(position, @items)
     and any item in @items { item.span.end <= position < item.span.end + @reach }
+}
+
+pub spec fn Terms.is_estimated(self, position: Int) -> Bool {
+  @is_reached(position) and not @basis_at(position).is_blank()
 }
 
 // Whether each position of the span is covered or estimated.
@@ -356,6 +364,8 @@ pub spec fn latest_end(position: Int, items: [Item<Int>]) -> Int {
   earlier = latest_end(position, items[..items.size - 1])
   if last.span.end <= position { max(earlier, last.span.end) } else { earlier }
 }
+
+pub spec fn ExactBasis.is_blank(self) -> Bool { @covered_weight == 0 and @total == 0 }
 
 // The running estimate at a position of the basis's gap.
 pub spec fn ExactBasis.estimate_up_to(self, position: Int, weighting: Weighting) -> Int {
@@ -421,11 +431,12 @@ pub spec fn is_accrual_of(accrual: Accrual, span: Span, terms: Terms) -> Bool {
 }
 
 // Whether `totals` needs the position's weight, or the estimate of a position in the periods does.
+// That includes one that isn't made because its basis is blank.
 pub spec fn Terms.needs_weight(self, position: Int, boundaries: [Int]) -> Bool {
   opaque
   needs_weight(position, @items, boundaries) or any estimated: Int {
     is_in_periods(estimated, boundaries)
-      and @is_estimated(estimated)
+      and @is_reached(estimated)
       and @rests_on(estimated, position)
   }
 }

@@ -129,6 +129,13 @@ test "a gap that its basis says nothing about still needs its weights" {
   }
 }
 
+test "a bill that's entered twice counts twice, and its basis shows it" {
+  twice = accruals([item(0, 30, 3000), item(0, 30, 3000)], [30, 60], 30, 30)
+  once = accruals([item(0, 30, 6000)], [30, 60], 30, 30)
+  expect estimates(twice) == [6000] and estimates(once) == [6000]
+  expect twice.periods[0].pieces[0].basis != once.periods[0].pieces[0].basis
+}
+
 test "weights are needed for a piece's gap and basis, and for a bill that the basis cuts" {
   bills = [item(-40, -20, 600), item(-20, -10, 400)]
   weighting = Weighting([stretch(-20, 10, 1)])

@@ -21,8 +21,8 @@ None. The owner's answers to the earlier ones are under "Decided by the owner" b
    own claims can rest on the package's. The exception is one that says `must not panic`.
 9. No answer rests on a weight that I didn't give: if a call succeeds with a weighting that has no
    `elsewhere`, it gives the very same result with any `elsewhere`.
-10. A period's overlapped length is exactly the number of its positions that lie in two or more
-    items.
+10. A period's or a basis's overlapped length is exactly the number of its positions that lie in two
+    or more items.
 11. Estimates never mix with records: the recorded part of `accruals` is exactly what `totals`
     gives with no step, and no covered position is estimated.
 12. My estimated days add up to my estimated months, whatever the other boundaries are.
@@ -45,7 +45,8 @@ None. The owner's answers to the earlier ones are under "Decided by the owner" b
 - Bad boundaries and empty items are reported ahead of a missing weight, and a total that's too
   large after it.
 - Items may overlap. Their totals add up, each counts in an average, and a label that two items give
-  a stretch covers it once. The overlapped length shows it, and changes no value or completeness.
+  a stretch covers it once. The overlapped length shows it, and changes no value, estimate or
+  completeness.
 - Totals are whole numbers, counted in their smallest unit, because floats can't add up the same way
   when cut finely and coarsely.
 - Each item is rounded by itself, so that its share never depends on other items. A period's total

@@ -82,6 +82,7 @@ test "a piece that weighs 0 is left out where the basis cuts it and others overl
   accrued = accruals(bills, [30, 40, 60], 20, 30, Weighting([stretch(0, 20, 0)], elsewhere: 1))
   expect working(accrued.periods[0]) == [(Span(30, 40), 800, Span(10, 30), 800, 10)]
   expect accrued.periods[0].pieces[0].basis.covered_length == 20
+  expect accrued.periods[0].pieces[0].basis.overlapped_length == 10
   expect estimates(accrued) == [800, 1600]
 }
 
@@ -133,7 +134,14 @@ test "a bill that's entered twice counts twice, and its basis shows it" {
   twice = accruals([item(0, 30, 3000), item(0, 30, 3000)], [30, 60], 30, 30)
   once = accruals([item(0, 30, 6000)], [30, 60], 30, 30)
   expect estimates(twice) == [6000] and estimates(once) == [6000]
-  expect twice.periods[0].pieces[0].basis != once.periods[0].pieces[0].basis
+  expect twice.periods[0].pieces[0].basis.overlapped_length == 30
+  expect once.periods[0].pieces[0].basis.overlapped_length == 0
+
+  // Only the basis's own positions count, and each of them once.
+  bills = [item(0, 30, 3000), item(15, 25, 600), item(15, 25, 600)]
+  period = accruals(bills, [30, 60], 10, 30).periods[0]
+  expect working(period) == [(Span(30, 60), 4800, Span(20, 30), 1600, 10)]
+  expect period.pieces[0].basis.overlapped_length == 5 and period.estimate == 4800
 }
 
 test "weights are needed for a piece's gap and basis, and for a bill that the basis cuts" {
@@ -401,6 +409,7 @@ fn Account.model_period(self, items: [Item<Int>], index: Int, period: Period<Int
       total: Int(@model_total(items, piece.basis)),
       covered_length: covered.size,
       covered_weight: @scene.weigh(covered),
+      overlapped_length: covered.count(at => items.count(bill => is_in(at, bill.span)) >= 2),
     }
 
     amount = @model_running(items, piece.basis, piece.span.end)

@@ -5,7 +5,13 @@ part of recut
 
 // The positions just before a gap, with the coverage that `totals` would give them as a period. The
 // total is that of its pieces, leaving out those that weigh 0 unless they all do.
-pub data Basis { span: Span, total: Int, covered_length: i128, covered_weight: i128 }
+pub data Basis {
+  span: Span,
+  total: Int,
+  covered_length: i128,
+  covered_weight: i128,
+  overlapped_length: i128,  // How many of its positions lie in two or more items.
+}
 
 // `runs` holds the positions that the items cover. The spans' starts are in order, as are their
 // ends.
@@ -45,7 +51,13 @@ fn measure_bases(
     proof runs_cover_as_items_do(runs, items, span.start, span.end, weighting, even)
     left_out = if weights[at] == 0 { 0 } else { weightless_totals[at] }
     total = Int.of(recorded_totals[at] - left_out) else fail :basis_total(span.end)
-    bases.push(Basis { span, total, covered_length: lengths[at], covered_weight: weights[at] })
+    bases.push(Basis {
+      span,
+      total,
+      covered_length: lengths[at],
+      covered_weight: weights[at],
+      overlapped_length: 0,
+    })
   }
 
   bases
@@ -163,6 +175,7 @@ pub spec data ExactBasis {
   total: Int,
   covered_length: Int,
   covered_weight: Int,
+  overlapped_length: Int,
 }
 
 pub spec fn Basis.exact(self) -> ExactBasis {
@@ -172,6 +185,7 @@ pub spec fn Basis.exact(self) -> ExactBasis {
     total: @total,
     covered_length: @covered_length,
     covered_weight: @covered_weight,
+    overlapped_length: @overlapped_length,
   }
 }
 
@@ -198,6 +212,7 @@ pub spec fn exact_basis(
     },
     covered_length: positions.count(position => is_covered(position, items)),
     covered_weight,
+    overlapped_length: positions.count(position => is_overlapped(position, items)),
   }
 }
 
@@ -210,4 +225,8 @@ spec fn weighted_share(item: Item<Int>, start: Int, end: Int, weighting: Weighti
 
 pub spec fn is_covered(position: Int, items: [Item<Int>]) -> Bool {
   any item in items { item.span.start <= position < item.span.end }
+}
+
+pub spec fn is_overlapped(position: Int, items: [Item<Int>]) -> Bool {
+  items.count(item => item.span.start <= position < item.span.end) >= 2
 }

@@ -15,10 +15,10 @@ test "a basis has the coverage that it would as a period, and the total of the p
   spans = ends.sorted().map(end => Span(max(end - 1 - look_back % 20, -13), end))
   expected = spans.map(span => {
     period = totals(items, [span.start, span.end], scene.weighting()).periods[0]
-    Coverage { covered_length, covered_weight, .. } = period.coverage
+    Coverage { covered_length, covered_weight, overlapped_length, .. } = period.coverage
     weighty = period.pieces.filter(piece => piece.weight > 0)
     total = if weighty.is_empty() { period.value else 0 } else { weighty.sum(piece => piece.value) }
-    Basis { span, total, covered_length, covered_weight }
+    Basis { span, total, covered_length, covered_weight, overlapped_length }
   })
 
   expect measured(spans, items, scene.weighting()) == expected

@@ -354,6 +354,7 @@ pub proof fn basis_matches_period(period: Period<Int>, items: [Item<Int>], weigh
 
   claim basis.covered_length == period.coverage.covered_length
   claim basis.covered_weight == period.coverage.covered_weight
+  claim basis.overlapped_length == period.coverage.overlapped_length
 
   spec parts = period.pieces.map(piece => piece.span)
   prove every position in period.span.start..period.span.end {

@@ -43,7 +43,7 @@ and ends with accruals.
 A position is any Int: a day, a second or a meter. Boundaries must rise, and each two neighbors make
 a period. Items may come in any order, overlap, and leave gaps. Totals and averages count every
 item, so one that's entered twice counts twice. To spot that, look at a period's
-`coverage.overlapped_length`.
+`coverage.overlapped_length`, or for an estimate, its `basis.overlapped_length`.
 
 | Call | What it gives |
 |-|-|
@@ -172,7 +172,7 @@ its total is 0 too, the gap isn't estimated at all, though it's still listed as 
 |-|-|
 | `span` | Its period's start and end. |
 | `gaps` | The gaps, cut to the period, in order. |
-| `pieces` | One for each gap that has estimated positions in the period, in order, with its `span`, `amount` and `basis`. A basis has a `span` and a `total`, and the `covered_weight` and `covered_length` that `totals` would give it as a period. |
+| `pieces` | One for each gap that has estimated positions in the period, in order, with its `span`, `amount` and `basis`. A basis has a `span` and a `total`, and the `covered_weight`, `covered_length` and `overlapped_length` that `totals` would give it as a period. |
 | `estimate` | The sum of the pieces, or none if there are none. |
 | `full_total` | What's recorded plus what's estimated. It's none, for unknown, unless each position is covered or estimated. |
 

@@ -105,7 +105,8 @@ pub fn accruals(
   if look_back < 1 { fail TooShort.look_back }
   if reach < 1 { fail TooShort.reach }
 
-  runs = merged(items.map(item => item.span)).runs
+  covered = merged(items.map(item => item.span))
+  runs = covered.runs
   all = span_of_periods(boundaries)
   reached = spans_in_reach(runs, all, reach)
   proof heads_are_reached(reached, runs, all, terms)
@@ -116,7 +117,7 @@ pub fn accruals(
   prove terms.has_weights(boundaries)
 
   recorded = totals_in_units(items, boundaries, weighting)
-  bases = measure_bases(looked_at, items, runs, weighting)
+  bases = measure_bases(looked_at, items, covered, weighting)
   proof bases_are_covered(bases, looked_at, reached, all, terms)
 
   // Every running estimate is checked before any period's sums are.

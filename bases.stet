@@ -13,15 +13,16 @@ pub data Basis {
   overlapped_length: i128,  // How many of its positions lie in two or more items.
 }
 
-// `runs` holds the positions that the items cover. The spans' starts are in order, as are their
+// `covered` holds the positions that the items cover. The spans' starts are in order, as are their
 // ends.
 fn measure_bases(
   spans: [Span],
   items: [Item<Int>],
-  runs: [Span],
+  covered: Merged,
   weighting: Weighting,
 ) -> List<Basis> fails EstimateTooLarge {
-  proved require are_runs_of(runs, items), move_forward(spans)
+  proved require are_runs_of(covered.runs, items), are_repeats_of(covered.repeats, items)
+  proved require move_forward(spans)
   claim if succeeds {
     result.size == spans.size and every at, span in spans {
       result[at].exact() == exact_basis(span.start, span.end, items, weighting)
@@ -39,8 +40,9 @@ fn measure_bases(
   weightless_totals = totals_in(weightless, spans, weighting)
   recorded_totals = totals_in(items, spans, weighting)
   even = Weighting.even()
-  lengths = covered_weights(spans, runs, even)
-  weights = covered_weights(spans, runs, weighting)
+  lengths = covered_weights(spans, covered.runs, even)
+  weights = covered_weights(spans, covered.runs, weighting)
+  overlapped = covered_weights(spans, covered.repeats, even)
 
   var bases = List<Basis>()
   for at, span in spans {
@@ -48,7 +50,7 @@ fn measure_bases(
       basis.exact() == exact_basis(spans[done].start, spans[done].end, items, weighting)
     }
 
-    proof runs_cover_as_items_do(runs, items, span.start, span.end, weighting, even)
+    proof runs_cover_as_items_do(covered.runs, items, span.start, span.end, weighting, even)
     left_out = if weights[at] == 0 { 0 } else { weightless_totals[at] }
     total = Int.of(recorded_totals[at] - left_out) else fail :basis_total(span.end)
     bases.push(Basis {
@@ -56,7 +58,7 @@ fn measure_bases(
       total,
       covered_length: lengths[at],
       covered_weight: weights[at],
-      overlapped_length: 0,
+      overlapped_length: overlapped[at],
     })
   }
 

@@ -1,7 +1,7 @@
 import ./helpers { Position, Scene, item }
 
 fn measured(spans: [Span], items: [Item<Int>], weighting: Weighting) -> List<Basis> {
-  measure_bases(spans, items, merged(items.map(each => each.span)).runs, weighting)
+  measure_bases(spans, items, merged(items.map(each => each.span)), weighting)
 }
 
 test "a basis has the coverage that it would as a period, and the total of the pieces that count" (

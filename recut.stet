@@ -21,7 +21,7 @@ import ./cutting {
   neighbors_are_unknown, overlapping, pieces_are_as_deep, slots, span_of_periods, weighs_periods,
   weight_covered,
 }
-import ./spans { are_apart, covers, depth, gaps_in, merged, overlaps }
+import ./spans { Merged, are_apart, covers, depth, gaps_in, merged, overlaps }
 import ./weighting as weightings { weight_is_by_position, weights_add_up }
 
 pub type Span = spans.Span

@@ -8,6 +8,11 @@ spec fn are_runs_of(runs: [Span], items: [Item<Int>]) -> Bool {
     and every position: Int { covers(runs, position) == is_covered(position, items) }
 }
 
+spec fn are_repeats_of(repeats: [Span], items: [Item<Int>]) -> Bool {
+  are_apart(repeats)
+    and every position: Int { covers(repeats, position) == is_overlapped(position, items) }
+}
+
 // No span is empty, and neither their starts nor their ends ever fall.
 spec fn move_forward(spans: [Span]) -> Bool {
   every i, span in spans {

@@ -158,6 +158,9 @@ from day 60: unknown recorded, unknown in all
 **Make one call for each account, and leave out one-off charges.** Every item counts toward a basis,
 so a connection fee would be accrued again, and another account's bill would hide this one's gap.
 
+**Leave out both a canceled bill and its credit note.** Together they look like a free month, so
+what follows them would be estimated as 0.
+
 A gap is a longest run of positions that no item covers, wherever the boundaries fall. Only its
 first `reach` positions are estimated, and the gap before the earliest item never is. Its basis is
 the `look_back` positions just before it, but none before the earliest item's start. The basis's
@@ -175,6 +178,16 @@ its total is 0 too, the gap isn't estimated at all, though it's still listed as 
 | `pieces` | One for each gap that has estimated positions in the period, in order, with its `span`, `amount` and `basis`. A basis has a `span` and a `total`, and the `covered_weight`, `covered_length` and `overlapped_length` that `totals` would give it as a period. |
 | `estimate` | The sum of the pieces, or none if there are none. |
 | `full_total` | What's recorded plus what's estimated. It's none, for unknown, unless each position is covered or estimated. |
+
+An estimate is only as good as its basis:
+- A basis that's barely covered is multiplied up. If it holds just one day, billed at 500, the next
+  30 days get 15000. Compare its `covered_length` with its span's length, and use a look-back that
+  reaches a whole bill.
+- So is one that weighs little. If just one day of a bill of 3000 has any weight, the next 30 days
+  of that weight get 90000. So give a standing charge some weight on every day.
+- A very short look-back multiplies the rounding of its basis. With a look-back of 1, a bill of 14
+  for 30 days gives 0 for the next 30, and one of 16 gives 30. Look back over a whole bill, or count
+  in smaller units.
 
 The call's failures are reported in this order:
 1. `CutError`, for bad boundaries and empty items.

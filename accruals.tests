@@ -144,6 +144,22 @@ test "a bill that's entered twice counts twice, and its basis shows it" {
   expect period.pieces[0].basis.overlapped_length == 5 and period.estimate == 4800
 }
 
+test "a canceled bill looks like a free month, unless it and its credit note are left out" {
+  (bills, cuts) = ([item(0, 30, 3000)], [30, 60, 90])
+  canceled = accruals(bills + [item(30, 60, 3000), item(30, 60, -3000)], cuts, 30, 60).periods
+  expect canceled.map(period => period.full_total) == [0, 0]
+  expect canceled[1].pieces[0].basis.overlapped_length == 30
+  expect accruals(bills, cuts, 30, 60).periods.map(period => period.full_total) == [3000, 3000]
+}
+
+test "a basis that's barely covered or very short is multiplied up, as README.md warns" {
+  expect estimates(accruals([item(0, 30, 3000), item(59, 60, 500)], [60, 90], 30, 30)) == [15000]
+  expect estimates(accruals([item(0, 30, 3000), item(59, 60, 500)], [60, 90], 60, 30)) == [3387]
+
+  (value, look_back, estimate) = each((14, 1, 0), (16, 1, 30), (14, 30, 14), (16, 30, 16))
+  expect estimates(accruals([item(0, 30, value)], [30, 60], look_back, 30)) == [estimate]
+}
+
 test "weights are needed for a piece's gap and basis, and for a bill that the basis cuts" {
   bills = [item(-40, -20, 600), item(-20, -10, 400)]
   weighting = Weighting([stretch(-20, 10, 1)])

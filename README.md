@@ -199,7 +199,7 @@ The call's failures are reported in this order:
    piece's `basis_total`, the `running_estimate` at its end, or a period's `estimate` or
    `full_total`.
 
-A million items, each followed by a gap, take about three seconds, however long the look-back is.
+A million items, each followed by a gap, take about four seconds, however long the look-back is.
 Where items overlap, each basis also takes a step for every item that it cuts.
 
 ## What's proved

@@ -66,6 +66,34 @@ fn run_accruals(boundaries: [Int], look_back: Int, weighting: Weighting) {
   }
 }
 
+// Each gap of 4 follows a bill of 500 for 2 positions of weight 0, and then one of 14 for 4
+// positions that's entered twice. So it should get 28.
+fn run_closed_and_repeated() {
+  shape = "many closed and repeated bills"
+  closed = scattered(count / 3, 2).map(bill => Item { span: bill.span, value: 500 })
+  open = closed.map(bill => Item { span: Span(bill.span.end, bill.span.end + 4), value: 14 })
+  weighting = Weighting(closed.map(bill => Stretch { span: bill.span, weight: 0 }), elsewhere: 1)
+
+  started = Clock.monotonic()
+  accrued = recut.accruals(closed + open + open, [0, closed.size * 10], count * 2 + 5, 4, weighting)
+  Console.print("{shape}: {Clock.monotonic() - started}")
+  check(accrued.periods[0].pieces.size == closed.size, shape)
+  for piece in accrued.periods[0].pieces {
+    check(piece.amount == 28 and piece.basis.overlapped_length == piece.basis.covered_weight, shape)
+  }
+}
+
+// No basis has any weight or total, so no gap is estimated.
+fn run_blank_bases(boundaries: [Int]) {
+  shape = "many bases with neither weight nor total"
+  bills = scattered(count, 6).map(bill => Item { span: bill.span, value: 0 })
+
+  started = Clock.monotonic()
+  accrued = recut.accruals(bills, boundaries, Int.max_value(), 4, Weighting([], elsewhere: 0))
+  Console.print("{shape}: {Clock.monotonic() - started}")
+  check(accrued.periods.all(period => period.gaps.size == 1 and period.estimate is none), shape)
+}
+
 fn run_steps(items: [Item<Int>], boundaries: [Int], weighting: Weighting) {
   shape = "many periods in steps of 100"
   started = Clock.monotonic()
@@ -102,6 +130,8 @@ fn main() {
   tens = List.filled_by(count + 1, at => at * 10)
   for look_back in [3, count * 5 + 3, Int.max_value()] { run_accruals(tens, look_back, weighting) }
   run_accruals([0, count * 10], count * 5 + 3, weighting)
+  run_closed_and_repeated()
+  run_blank_bases(tens)
 
   // These stretches touch, and reach exactly as far as the items do.
   no_elsewhere =

@@ -210,10 +210,14 @@ fn estimate_pieces(
   weighting: Weighting,
 ) -> List<EstimatedPiece> fails EstimateTooLarge {
   proved require period.start < period.end, are_apart(reached), are_bases_for(bases, reached)
-  claim if succeeds { is_cut_from(result, period, reached, bases, weighting) }
+  claim if succeeds {
+    is_cut_from(result, reached.size, period, reached, bases, weighting)
+  }
+
   claim if fails EstimateTooLarge(error) {
     error is :running_estimate(end) and any at, span in reached {
       overlaps(span, period)
+        and not bases[at].exact().is_blank()
         and end == min(span.end, period.end)
         and not fits(bases[at].exact().estimate_up_to(end, weighting))
     }
@@ -222,9 +226,7 @@ fn estimate_pieces(
   var pieces = List<EstimatedPiece>()
   from = reached.partition_point(span => span.end <= period.start)
   for at in from..reached.size {
-    invariant pieces.size == at - from and every done, piece in pieces {
-      is_part_of(piece, period, reached[from + done], bases[from + done], weighting)
-    }
+    invariant is_cut_from(pieces, at, period, reached, bases, weighting)
 
     if reached[at].start >= period.end { break }
     (span, basis) = (reached[at].intersection(period), bases[at])
@@ -238,7 +240,6 @@ fn estimate_pieces(
     pieces.push(EstimatedPiece { span, amount: last - first, basis })
   }
 
-  proof neighbors_are_cut(pieces, period, reached, bases, from, weighting)
   pieces
 }
 

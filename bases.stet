@@ -37,6 +37,7 @@ fn measure_bases(
 
   // A piece that weighs 0 has a share only if its whole item weighs 0.
   weightless = items.filter(item => weighting.weight_of(item.span) == 0)
+  prove weightless == weightless_among(items, weighting)
   weightless_totals = totals_in(weightless, spans, weighting)
   recorded_totals = totals_in(items, spans, weighting)
   even = Weighting.even()
@@ -51,6 +52,8 @@ fn measure_bases(
     }
 
     proof runs_cover_as_items_do(covered.runs, items, span.start, span.end, weighting, even)
+    proof repeats_are_overlapped(covered.repeats, items, span.start, span.end, even)
+    proof weightless_items_are_left_out(items, span, weighting)
     left_out = if weights[at] == 0 { 0 } else { weightless_totals[at] }
     total = Int.of(recorded_totals[at] - left_out) else fail :basis_total(span.end)
     bases.push(Basis {

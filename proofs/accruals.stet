@@ -44,45 +44,31 @@ spec fn is_part_of(
     and piece.span.start == max(span.start, period.start)
     and piece.span.end == min(span.end, period.end)
     and piece.basis == basis
+    and not basis.exact().is_blank()
     and has_right_amount(piece, weighting)
 }
 
-// Whether the pieces are the parts of the reached spans that are in the period.
+// Whether the pieces are the parts of the first so many reached spans that are in the period, but
+// for those whose bases are blank.
 spec fn is_cut_from(
   pieces: [EstimatedPiece],
+  count: Int,
   period: Span,
   reached: [Span],
   bases: [Basis],
   weighting: Weighting,
 ) -> Bool {
-  bases.size == reached.size
+  0 <= count <= reached.size
+    and bases.size == reached.size
     and are_apart(spans_of(pieces))
-    and (every position: Int {
-      covers(spans_of(pieces), position) == (period.has(position) and covers(reached, position))
+    and (every at in 0..count {
+      if overlaps(reached[at], period) and not bases[at].exact().is_blank() {
+        any piece in pieces { is_part_of(piece, period, reached[at], bases[at], weighting) }
+      }
     })
     and every piece in pieces {
-      any at, span in reached { is_part_of(piece, period, span, bases[at], weighting) }
+      any at in 0..count { is_part_of(piece, period, reached[at], bases[at], weighting) }
     }
-}
-
-proof fn neighbors_are_cut(
-  pieces: [EstimatedPiece],
-  period: Span,
-  reached: [Span],
-  bases: [Basis],
-  from: Int,
-  weighting: Weighting,
-) {
-  spec to = from + pieces.size
-
-  require 0 <= from, to <= reached.size, bases.size == reached.size, are_apart(reached)
-  require every at in 0..from { reached[at].end <= period.start }
-  require to == reached.size or reached[to].start >= period.end
-  require every done, piece in pieces {
-    is_part_of(piece, period, reached[from + done], bases[from + done], weighting)
-  }
-
-  claim is_cut_from(pieces, period, reached, bases, weighting)
 }
 
 // The running estimate starts at 0, and only moves the way that its basis's total does.
@@ -134,18 +120,19 @@ proof fn same_positions_make_same_runs(a: [Span], b: [Span]) {
   }
 }
 
-// Whether the spans hold the periods' estimated positions, each from the start of its gap.
+// Whether the spans hold the periods' positions that are within reach, each from the start of its
+// gap.
 spec fn are_reached(reached: [Span], periods: Span, terms: Terms) -> Bool {
   opaque
   are_apart(reached)
     and (every position in periods.start..periods.end {
-      covers(reached, position) == terms.is_estimated(position)
+      covers(reached, position) == terms.is_reached(position)
     })
     and every span in reached {
       overlaps(span, periods)
         and is_covered(span.start - 1, terms.items)
         and every position in span.start..span.end {
-          terms.is_estimated(position) and latest_end(position, terms.items) == span.start
+          terms.is_reached(position) and latest_end(position, terms.items) == span.start
         }
     }
 }
@@ -183,11 +170,11 @@ proof fn spans_are_looked_at(looked_at: [Span], reached: [Span], periods: Span, 
       and not is_covered(first.end, terms.items)
   }
 
-  // A basis total that's too large belongs to a position that's estimated.
+  // A basis total that's too large belongs to a position that's within reach.
   claim every span in looked_at {
     position = max(span.end, periods.start)
     periods.has(position)
-      and terms.is_estimated(position)
+      and terms.is_reached(position)
       and terms.basis_at(position)
         == exact_basis(span.start, span.end, terms.items, terms.weighting)
   }
@@ -242,9 +229,9 @@ proof fn bases_are_covered(
   }
 }
 
-// An estimated position's basis ends with a covered position, so nothing is divided by 0.
+// The basis of a position within reach ends with a covered position, so nothing is divided by 0.
 proof fn basis_is_covered(position: Int, terms: Terms) {
-  require terms.is_estimated(position), terms.look_back >= 1
+  require terms.is_reached(position), terms.look_back >= 1
   require every item in terms.items { item.span.start < item.span.end }
 
   spec basis = terms.basis_at(position)
@@ -266,7 +253,7 @@ proof fn cut_gives_pieces(
 ) {
   require periods.start <= period.start, period.end <= periods.end
   require are_reached(reached, periods, terms), are_measured(bases, reached, terms)
-  require is_cut_from(pieces, period, reached, bases, terms.weighting)
+  require is_cut_from(pieces, reached.size, period, reached, bases, terms.weighting)
 
   claim are_pieces_of(pieces, period, terms)
 }

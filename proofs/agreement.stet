@@ -5,8 +5,8 @@ part of recut
 spec fn agree_at(position: Int, a: Terms, b: Terms) -> Bool {
   basis = a.basis_at(position)
   is_covered(position, a.items) == is_covered(position, b.items)
-    and a.is_estimated(position) == b.is_estimated(position)
-    and if a.is_estimated(position) {
+    and a.is_reached(position) == b.is_reached(position)
+    and if a.is_reached(position) {
       basis == b.basis_at(position)
         and basis.estimate_up_to(position, a.weighting)
           == basis.estimate_up_to(position, b.weighting)
@@ -93,13 +93,19 @@ proof fn position_ignores_later_item(position: Int, end: Int, terms: Terms, more
     is_covered(each, more) == is_covered(each, terms.items)
   }
 
-  if terms.is_estimated(position) {
+  if terms.is_reached(position) {
     basis_is_covered(position, terms)
     spec basis = terms.basis_at(position)
     prove total_before(more, basis.start, terms.weighting)
       == total_before(terms.items, basis.start, terms.weighting)
     prove total_before(more, basis.end, terms.weighting)
       == total_before(terms.items, basis.end, terms.weighting)
+    prove every each in basis.start..basis.end {
+      is_overlapped(each, more) == is_overlapped(each, terms.items)
+    }
+
+    prove more.sum(item => weighted_share(item, basis.start, basis.end, terms.weighting))
+      == terms.items.sum(item => weighted_share(item, basis.start, basis.end, terms.weighting))
     prove exact_basis(basis.start, basis.end, more, terms.weighting) == basis
   }
 }
@@ -119,7 +125,7 @@ proof fn position_ignores_elsewhere(
 
   claim agree_at(position, terms, Terms { ..terms, weighting: filled })
 
-  if terms.is_estimated(position) {
+  if terms.is_reached(position) {
     spec basis = terms.basis_at(position)
     spec ends = [basis.start, basis.end]
     prove every each: Int {
@@ -129,6 +135,18 @@ proof fn position_ignores_elsewhere(
     running_totals_agree(terms.items, ends, terms.weighting, filled)
     prove every each in basis.start..position + 1 {
       terms.rests_on(position, each) and filled.weight_at(each) == terms.weighting.weight_at(each)
+    }
+
+    prove every item in terms.items {
+      weighted_share(item, basis.start, basis.end, filled)
+        == weighted_share(item, basis.start, basis.end, terms.weighting)
+    } by {
+      weights_agree(
+        max(item.span.start, basis.start),
+        min(item.span.end, basis.end),
+        terms.weighting,
+        filled,
+      )
     }
 
     prove exact_basis(basis.start, basis.end, terms.items, filled) == basis

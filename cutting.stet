@@ -63,6 +63,7 @@ internal fn check_cuts<Value: Owned>(items: [Item<Value>], boundaries: [Int]) fa
 
   if boundaries.is_empty() { fail :no_boundaries }
   for index in 1..boundaries.size {
+    // Comparing neighbors is enough, since those before them already rise.
     invariant is_rising(boundaries[..index])
 
     if boundaries[index] <= boundaries[index - 1] { fail :boundary_out_of_order(index) }
@@ -94,6 +95,7 @@ internal fn slots<Value: Owned>(items: [Item<Value>], boundaries: [Int]) -> List
   })
 
   for index, item in items {
+    // Each slot lists those of the items so far that overlap it.
     invariant every at, slot in found {
       slot.span == Span(boundaries[at], boundaries[at + 1])
         and slot.items == overlapping(items, index, slot.span)

@@ -368,10 +368,6 @@ pub proof fn basis_matches_period(period: Period<Int>, items: [Item<Int>], weigh
   overlap_counts_shared_positions(period, items, weighting)
   pieces_weigh_0_together(period, items, weighting)
   weighted_pieces_add_up(period.pieces, items, items.size, period.span, weighting)
-  prove items[..items.size] == items
-  prove period.pieces.sum(piece => if piece.weight == 0 { 0 } else { piece.value })
-    == items.sum(item => weighted_share(item, period.span.start, period.span.end, weighting))
-  prove if basis.covered_weight == 0 { basis.total == (period.value else 0) }
   prove if basis.covered_weight != 0 {
     basis.total
       == items.sum(item => weighted_share(item, period.span.start, period.span.end, weighting))

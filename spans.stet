@@ -39,6 +39,7 @@ pub fn merged(spans: [Span]) -> Merged {
   in_order = spans.sorted_by(span => span.start)
   var runs = List<Span>(), repeats = List<Span>()
   for at, span in in_order {
+    // No run or repeat starts after the last span that was added.
     invariant runs.size == 0 or (at > 0 and runs[runs.size - 1].start <= in_order[at - 1].start)
     invariant repeats.size == 0
       or (at > 0 and repeats[repeats.size - 1].start <= in_order[at - 1].start)

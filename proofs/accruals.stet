@@ -410,8 +410,4 @@ proof fn no_estimate_means_none_is_due(period: Accrual, span: Span, terms: Terms
 
   claim (period.estimate is none)
     == every position in span.start..span.end { not terms.is_estimated(position) }
-
-  if spans_of(period.pieces).first() is some(first) {
-    prove covers(spans_of(period.pieces), first.start)
-  }
 }

@@ -140,10 +140,7 @@ proof fn repeats_are_overlapped(
   claim range_list(start, end).count(position => is_overlapped(position, items))
     == weight_covered(repeats, Span(start, end), even)
 
-  if start < end {
-    repeats_are_overlapped(repeats, items, start, end - 1, even)
-    prove even.exact_weight(Span(end - 1, end)) == 1
-  }
+  if start < end { repeats_are_overlapped(repeats, items, start, end - 1, even) }
 }
 
 // A piece that weighs 0 has a share only if its whole item weighs 0.
@@ -231,7 +228,6 @@ proof fn pieces_weigh_0_together(period: Period<Int>, items: [Item<Int>], weight
 
   spec parts = period.pieces.map(piece => piece.span)
   weight_is_0_everywhere(parts, period.span.start, period.span.end, weighting)
-  prove period.coverage.covered_weight == weight_covered(parts, period.span, weighting)
   prove every at, piece in period.pieces {
     parts[at] == piece.span
       and (piece.weight == 0)

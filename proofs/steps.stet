@@ -36,6 +36,4 @@ proof fn only_totals_can_differ(
     has_right_pieces(second, items, weighting)
 
   claim differs_only_in_total(first, second)
-
-  cuts_agree(first, second, items, weighting, weighting)
 }

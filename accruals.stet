@@ -237,7 +237,11 @@ fn estimate_pieces(
     last = basis.running_estimate(span.end, weighting) else fail :running_estimate(span.end)
     first = basis.running_estimate(span.start, weighting)
       else panic("a running estimate only moves away from 0")
-    pieces.push(EstimatedPiece { span, amount: last - first, basis })
+    piece = EstimatedPiece { span, amount: last - first, basis }
+
+    // Without this the proof takes a long search, which each importer would have to repeat.
+    proof next_piece_is_cut(pieces, piece, at, period, reached, bases, weighting)
+    pieces.push(piece)
   }
 
   pieces

@@ -71,6 +71,29 @@ spec fn is_cut_from(
     }
 }
 
+proof fn next_piece_is_cut(
+  pieces: [EstimatedPiece],
+  next: EstimatedPiece,
+  at: Int,
+  period: Span,
+  reached: [Span],
+  bases: [Basis],
+  weighting: Weighting,
+) {
+  require is_cut_from(pieces, at, period, reached, bases, weighting)
+  require are_apart(reached),
+    at < reached.size,
+    is_part_of(next, period, reached[at], bases[at], weighting)
+
+  claim is_cut_from(pieces + [next], at + 1, period, reached, bases, weighting)
+
+  prove every piece in pieces { piece.span.end < next.span.start }
+  prove spans_of(pieces + [next]) == spans_of(pieces) + [next.span]
+  prove are_apart(spans_of(pieces + [next]))
+  prove every index, piece in pieces { (pieces + [next])[index] == piece }
+  prove (pieces + [next])[pieces.size] == next
+}
+
 // The running estimate starts at 0, and only moves the way that its basis's total does.
 proof fn estimate_moves_away(basis: ExactBasis, start: Int, end: Int, weighting: Weighting) {
   require Int.min_value() <= basis.end <= start <= end <= Int.max_value()

@@ -230,6 +230,9 @@ Accruals:
   nor is one before the earliest item or beyond the reach.
 - Each period's gaps, pieces, bases, estimate and full total are as described above. A piece never
   has the opposite sign to its basis's total.
+- Each piece's amount follows from the basis that's shown with it, and that basis has some weight or
+  some total. The total leaves out the recorded pieces that weigh 0, unless they all do.
+- A basis's overlapped length is exactly the number of its positions that lie in two or more items.
 - Fine periods' estimates add up to that of any coarse period with the same ends, and it has none
   exactly when they all have none.
 - Where both calls succeed, adding an item to the end of the list changes nothing, recorded or
@@ -260,8 +263,9 @@ Weightings and dates:
 
 The proofs stop in these places:
 - The rules for `labels` are proved for the seven types of label in
-  [importers/labels.stet](importers/labels.stet), which include Int and Text. Two are proved only
-  for Text: when a coarse period is unknown, and that `elsewhere` changes no result.
+  [importers/labels.stet](importers/labels.stet), which include Int and Text, and the seven with
+  claims in [importers/claimed_labels.stet](importers/claimed_labels.stet). Two are proved only for
+  Text: when a coarse period is unknown, and that `elsewhere` changes no result.
 - Coverage is proved to match a period's pieces for all three kinds of value. The rules that put
   completeness and overlapped length in terms of the items are proved only for Int values.
 - The proofs rely on what the standard library claims, including how it numbers days. The rules
@@ -289,6 +293,8 @@ averages are for calls that pass that check.
   a running estimate is a piece's end.
 - Which total `TooLarge` names if several are too large. It's proved that one that's too large with
   no step comes ahead of one that's only too large once it's rounded.
+- That a program can be released whatever its type of label claims. It's tried for the types in
+  importers/.
 - The wording of the errors, that an average that isn't finite is reported ahead of a missing
   weight, and that each position weighs 1 if you leave out the weighting.
 
@@ -298,5 +304,5 @@ itself. `days` and `months` are tried on every month of the years 0 to 9999, and
 [test/large.stet](test/large.stet) runs a million items through each call.
 [test/importers.sh](test/importers.sh) adds the package to a new project, and there releases and
 runs a small program that makes all four calls. [slow/importers.sh](slow/importers.sh) does that for
-the demo and every program in importers/. It takes about two minutes, so `stet test --scripts`
+the demo and every program in importers/. It takes a few minutes, so `stet test --scripts`
 doesn't run it. Run `sh slow/importers.sh` from this folder after changing the code or a proof.

@@ -1,6 +1,6 @@
 // Has claims that rest on the package's, so its release has to prove those again. It relies on each
 // public function, and on the laws about fine and coarse periods, `elsewhere`, overlaps,
-// steps and estimates.
+// steps, estimates and bases.
 import recut { Item, Period, Span, Stretch, Weighting }
 import time
 
@@ -159,6 +159,18 @@ fn accrued_in_halves(
   (recut.accruals(bills, coarse, 30, 45, weighting), recut.accruals(bills, fine, 30, 45, weighting))
 }
 
+// The month's pieces show what total it would have as a basis.
+fn month_as_basis(bills: [Item<Int>], month: Span, weighting: Weighting) -> Period<Int> {
+  claim if succeeds and result.pieces.any(piece => piece.weight > 0) {
+    recut.exact_basis(month.start, month.end, bills, weighting).total
+      == result.pieces.sum(piece => if piece.weight == 0 { 0 } else { piece.value })
+  }
+
+  period = recut.totals(bills, [month.start, month.end], weighting).periods[0]
+  proof recut.basis_matches_period(period, bills, weighting)
+  period
+}
+
 // The month's accrual with and without the last bill, which comes after the month.
 fn before_and_after_last_bill(
   bills: [Item<Int>],
@@ -197,6 +209,7 @@ fn main() {
   _ = dollars_in_halves([Item { span, value: 100 }], weighting, [0, 30], [0, 15, 30])
   _ = with_and_without_elsewhere([], [0, 30], [Stretch { span: Span(0, 30), weight: 2 }])
   _ = days_billed_twice([Item { span, value: 100 }], span, weighting)
+  _ = month_as_basis([Item { span, value: 100 }], span, weighting)
   _ = accrued_in_halves([Item { span: Span(0, 9), value: 100 }], weighting, [0, 30], [0, 15, 30])
   _ = before_and_after_last_bill([Item { span, value: 100 }], [0, 30], weighting)
   _ = accrued_with_and_without_elsewhere([], [0, 30], [Stretch { span: Span(0, 30), weight: 2 }])

@@ -123,6 +123,24 @@ test "a basis with either weight or a total still gives an estimate" {
   expect figures(accruals([item(0, 30, 0)], [30, 60], 7, 30)) == [(none, 0, 0)]
 }
 
+test "a refund over days of weight 0 stops an estimate only if it cancels the whole bill" {
+  (bill, closed) = (item(0, 30, 3000), Weighting([stretch(0, 30, 0)], elsewhere: 1))
+  canceled = accruals([bill, item(0, 30, -3000)], [30, 60], 30, 30, closed)
+  expect figures(canceled) == [(none, none, none)] and canceled.periods[0].gaps == [Span(30, 60)]
+
+  reduced = accruals([bill, item(0, 30, -2400)], [30, 60], 30, 30, closed)
+  expect figures(reduced) == [(none, 600, 600)]
+  expect working(reduced.periods[0]) == [(Span(30, 60), 600, Span(0, 30), 600, 0)]
+  expect reduced.periods[0].pieces[0].basis.overlapped_length == 30
+}
+
+test "a basis whose only day with weight was free gives an estimate of 0" {
+  bills = [item(0, 29, 2900), item(29, 30, 0)]
+  accrued = accruals(bills, [30, 60], 30, 30, Weighting([stretch(0, 29, 0)], elsewhere: 1))
+  expect working(accrued.periods[0]) == [(Span(30, 60), 0, Span(0, 30), 0, 1)]
+  expect figures(accrued) == [(none, 0, 0)] and accrued.recorded.before == 2900
+}
+
 test "a gap that its basis says nothing about still needs its weights" {
   weighting = Weighting([stretch(0, 23, 1), stretch(23, 30, 0), stretch(40, 60, 1)])
   expect accruals([item(0, 30, 2300)], [40, 60], 7, 30, weighting) fails MissingWeight {
@@ -183,6 +201,24 @@ test "a refund counts toward a basis, and a later bill changes no earlier period
   billed = accruals(bills + [item(30, 50, 7777)], cuts, 30, 60)
   expect figures(billed)[1] == (7777, 3092, 10869)
   expect working(billed.periods[1]) == [(Span(50, 60), 3092, Span(20, 50), 9277, 30)]
+}
+
+test "a later bill that's put first in the list only renumbers a period's pieces" {
+  accrued = accruals([item(0, 30, 3000)], [0, 45], 30, 30)
+  expect figures(accrued) == [(3000, 1500, 4500)]
+  expect accrued.recorded.periods[0].pieces.map(piece => piece.item) == [0]
+
+  var expected = copy accrued
+  expected.recorded.periods[0].pieces[0].item = 1
+  expected.recorded.after = 500
+  expect accruals([item(45, 60, 500), item(0, 30, 3000)], [0, 45], 30, 30) == expected
+}
+
+test "a refund that outweighs the bills in a basis gives an estimate below 0" {
+  bills = [item(0, 10, 1000), item(20, 30, -4000)]
+  accrued = accruals(bills, [0, 25, 40], 30, 30, Weighting([stretch(32, 40, 2)], elsewhere: 1))
+  expect figures(accrued) == [(-1000, 1000, 0), (-2000, -2700, -4700)]
+  expect working(accrued.periods[1]) == [(Span(30, 40), -2700, Span(0, 30), -3000, 20)]
 }
 
 test "the largest Int can be estimated, but no more" {

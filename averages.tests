@@ -51,6 +51,16 @@ test "a value that isn't finite is refused" {
   expect "{NotFinite { item: 1 }}" == "item 1 isn't a finite number"
 }
 
+test "the first value that isn't finite is reported, then bad boundaries, then an empty item" {
+  empty = item(7, 7, 1.0)
+  not_finite = [empty, item(0, 1, F64.infinity()), item(1, 2, 0.0 / 0.0)]
+  expect averages(not_finite, []) fails NotFinite { item: 1 }
+
+  finite = [empty, item(0, 1, 2.0), item(1, 2, 3.0)]
+  expect averages(finite, []) fails CutError.no_boundaries
+  expect averages(finite, [0, 2]) fails CutError.empty_item(0)
+}
+
 // With small whole values, the model's one division is the nearest float to the true mean.
 test "averages agree with a count of positions" (scene: Scene<i16>) {
   whole = scene.items()

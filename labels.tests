@@ -31,6 +31,14 @@ test "weight counts before length" {
   expect chosen(items, [0, 10], Weighting([], elsewhere: 0)) == [:night]
 }
 
+test "labels that cover the same weight are told apart by length" {
+  items = [item(0, 2, Tariff.day), item(2, 8, Tariff.night)]
+  weighting = Weighting([stretch(0, 2, 3)], elsewhere: 1)
+  expect labels(items, [0, 8], weighting)[0].pieces.map(piece => piece.weight) == [6, 6]
+  expect chosen(items, [0, 8], weighting) == [:night]
+  expect chosen(items, [0, 7], weighting) == [:day]
+}
+
 test "a tie goes to the label that starts first, and then to the first item" {
   expect chosen([item(5, 10, Tariff.day), item(0, 5, Tariff.night)], [0, 10]) == [:night]
   expect chosen([item(0, 10, Tariff.day), item(-5, 10, Tariff.night)], [0, 10]) == [:day]

@@ -17,6 +17,13 @@ test "a step of 1 is the same as none" {
   expect totals(bills, cuts, step: 1) == totals(bills, cuts)
 }
 
+test "a step needn't divide a bill or its refund, and `after` has what's left" {
+  (bill, refund, cuts) = (item(0, 4, 10), item(0, 4, -10), [0, 1, 2, 3, 4])
+  expect figures(totals([bill], cuts)) == (0, [3, 2, 3, 2], 0)
+  expect figures(totals([bill], cuts, step: 3)) == (0, [3, 3, 3, 0], 1)
+  expect figures(totals([refund], cuts, step: 3)) == (0, [-3, -3, -3, 0], -1)
+}
+
 test "a total that's already a multiple of the step stays as it is" {
   (bills, cuts) = ([item(-15, 15, 9000), item(15, 45, 6000)], [0, 30, 60, 90])
   weighting = Weighting([stretch(30, 35, 4)], elsewhere: 1)

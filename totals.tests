@@ -52,6 +52,13 @@ test "a total is refused only if it ends up too large" {
   expect "{TooLarge.after}" == "the total after the last boundary doesn't fit in an Int"
 }
 
+test "of several totals that are too large, a period is named first, and then `before`" {
+  bills = List.filled_by(6, at => item(at / 2, at / 2 + 1, most))
+  expect totals(bills, [1, 2]) fails TooLarge.period(0)
+  expect totals(bills, [1]) fails TooLarge.before
+  expect totals(bills, [0]) fails TooLarge.after
+}
+
 test "nothing is lost, and each piece is within a unit of its exact share" (scene: Scene<i32>) {
   items = widened(scene)
   spread = totals(items, scene.boundaries(), scene.weighting())

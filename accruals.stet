@@ -169,14 +169,6 @@ fn spans_in_reach(runs: [Span], periods: Span, reach: Int) -> List<Span> {
   heads.filter(span => not span.intersection(periods).is_empty())
 }
 
-fn basis_span(gap_start: Int, earliest: Int, look_back: Int) -> Span {
-  proved require look_back >= 1
-  claim result.start == max(gap_start - look_back, earliest) and result.end == gap_start
-
-  all = Span(earliest, gap_start)
-  if all.length() > look_back { Span(gap_start - look_back, gap_start) } else { all }
-}
-
 // Returns the positions that `accruals` needs weights for. They make one span, since each basis
 // touches its gap, and each of those gaps is needed all the way into the periods. No later basis
 // needs an earlier position than the first one does.
@@ -245,26 +237,6 @@ fn estimate_pieces(
   }
 
   pieces
-}
-
-// Returns the estimate from the start of the basis's gap up to the position, or none if it doesn't
-// fit in an Int.
-fn Basis.running_estimate(self, position: Int, weighting: Weighting) -> Int? {
-  proved require @span.end <= position, @covered_length > 0, @covered_weight >= 0
-  spec exact = @exact().estimate_up_to(position, weighting)
-  claim (result is not none) == fits(exact)
-  claim if result is some(amount) { amount == exact }
-
-  passed = Span(@span.end, position)
-  proof weight_is_by_position(weighting, passed.start, passed.end)
-  proof weights_add_up(weighting, passed.start, passed.start, passed.end)
-  (part, whole) = if @covered_weight == 0 {
-    (passed.length(), @covered_length)
-  } else {
-    (weighting.weight_of(passed), @covered_weight)
-  }
-
-  scaled(@total, part, whole)
 }
 
 // Unlike a portion, this can be more than the value. It's none if it doesn't fit in an Int.
@@ -369,18 +341,6 @@ pub spec fn latest_end(position: Int, items: [Item<Int>]) -> Int {
   last = items.last() else return Int.min_value()
   earlier = latest_end(position, items[..items.size - 1])
   if last.span.end <= position { max(earlier, last.span.end) } else { earlier }
-}
-
-pub spec fn ExactBasis.is_blank(self) -> Bool { @covered_weight == 0 and @total == 0 }
-
-// The running estimate at a position of the basis's gap.
-pub spec fn ExactBasis.estimate_up_to(self, position: Int, weighting: Weighting) -> Int {
-  if @covered_weight == 0 { return rounded(@total, position - @end, @covered_length) }
-  rounded(
-    @total,
-    range_list(@end, position).sum(each => weighting.weight_at(each)),
-    @covered_weight,
-  )
 }
 
 pub spec fn has_right_amount(piece: EstimatedPiece, weighting: Weighting) -> Bool {

@@ -1,5 +1,4 @@
-// Measures the spans that estimates are based on. Those can overlap, and each can hold every item,
-// so they're measured together, as differences of running sums.
+// A gap's basis: where it lies, what it holds, and the running estimate that follows from it.
 
 part of recut
 
@@ -11,6 +10,14 @@ pub data Basis {
   covered_length: i128,
   covered_weight: i128,
   overlapped_length: i128,  // How many of its positions lie in two or more items.
+}
+
+fn basis_span(gap_start: Int, earliest: Int, look_back: Int) -> Span {
+  proved require look_back >= 1
+  claim result.start == max(gap_start - look_back, earliest) and result.end == gap_start
+
+  all = Span(earliest, gap_start)
+  if all.length() > look_back { Span(gap_start - look_back, gap_start) } else { all }
 }
 
 // `covered` holds the positions that the items cover. The spans' starts are in order, as are their
@@ -68,107 +75,24 @@ fn measure_bases(
   bases
 }
 
-// Returns how much of the items' values falls in each span.
-fn totals_in(items: [Item<Int>], spans: [Span], weighting: Weighting) -> List<i128> {
-  proved require move_forward(spans), every item in items { item.span.start < item.span.end }
-  claim result.size == spans.size
-  claim every at, sum in result {
-    sum == total_in(items, spans[at], weighting) and is_sum_of(sum, 2 * items.size)
+// Returns the estimate from the start of the basis's gap up to the position, or none if it doesn't
+// fit in an Int.
+fn Basis.running_estimate(self, position: Int, weighting: Weighting) -> Int? {
+  proved require @span.end <= position, @covered_length > 0, @covered_weight >= 0
+  spec exact = @exact().estimate_up_to(position, weighting)
+  claim (result is not none) == fits(exact)
+  claim if result is some(amount) { amount == exact }
+
+  passed = Span(@span.end, position)
+  proof weight_is_by_position(weighting, passed.start, passed.end)
+  proof weights_add_up(weighting, passed.start, passed.start, passed.end)
+  (part, whole) = if @covered_weight == 0 {
+    (passed.length(), @covered_length)
+  } else {
+    (weighting.weight_of(passed), @covered_weight)
   }
 
-  before_starts = totals_before(items, spans.map(span => span.start), weighting)
-  before_ends = totals_before(items, spans.map(span => span.end), weighting)
-  List.filled_by(spans.size, at => before_ends[at] - before_starts[at])
-}
-
-// Returns how much of the items' values falls before each position. The positions are in order.
-fn totals_before(items: [Item<Int>], positions: [Int], weighting: Weighting) -> List<i128> {
-  proved require never_falls(positions), every item in items { item.span.start < item.span.end }
-  claim result.size == positions.size
-  claim every at, sum in result {
-    sum == total_before(items, positions[at], weighting) and is_sum_of(sum, items.size)
-  }
-
-  // What falls between each position and the one before it.
-  var steps = List.filled(positions.size, i128(0))
-  for index, item in items {
-    invariant steps.size == positions.size and every at, step in steps {
-      step == step_at(at, items[..index], positions, weighting) and is_sum_of(step, 2 * index)
-    }
-
-    add_to_steps(edit steps, item, positions, weighting)
-  }
-
-  var sums = List<i128>(), sum: i128 = 0
-  for at, step in steps {
-    invariant sum == if at == 0 { 0 } else { total_before(items, positions[at - 1], weighting) }
-
-    proof running_total_is_bounded(items, positions[at], weighting)
-    sum += step
-    sums.push(sum)
-  }
-
-  sums
-}
-
-// Visits just the positions inside the item, and the first one after it.
-fn add_to_steps(edit steps: List<i128>, item: Item<Int>, positions: [Int], weighting: Weighting) {
-  proved require steps.size == positions.size, never_falls(positions)
-  proved require item.span.start < item.span.end
-  proved require every step in steps { is_sum_of(step, 2 * Size.max_items()) }
-  claim steps.size == positions.size
-  claim every at, step in steps {
-    step == (old steps)[at] + item_step_at(at, item, positions, weighting)
-      and is_sum_of(step - (old steps)[at], 2)
-  }
-
-  var added = 0
-  first = positions.partition_point(position => position <= item.span.start)
-  for at in first..positions.size {
-    invariant added == if at == 0 { 0 } else { rounded_before(item, positions[at - 1], weighting) }
-    invariant every done in 0..at {
-      steps[done] == (old steps)[done] + item_step_at(done, item, positions, weighting)
-        and is_sum_of(steps[done] - (old steps)[done], 2)
-    }
-
-    amount = amount_before(item, positions[at], weighting)
-    steps[at] += i128(amount) - added
-    added = amount
-    if positions[at] >= item.span.end { break }
-  }
-}
-
-// Returns the weight that the runs cover in each span.
-fn covered_weights(spans: [Span], runs: [Span], weighting: Weighting) -> List<i128> {
-  proved require are_apart(runs), every span in spans { span.start <= span.end }
-  claim result.size == spans.size
-  claim every at, span in spans { result[at] == weight_covered(runs, span, weighting) }
-
-  // The weight of the first 0 runs, the first 1, and so on.
-  var sums: List<i128> = [0]
-  for at, run in runs {
-    invariant sums.size == at + 1
-      and every count, sum in sums { sum == weight_of_first(count, runs, weighting) }
-
-    proof run_adds_its_weight(runs, at, run.end, weighting)
-    sums.push(sums[at] + weighting.weight_of(run))
-  }
-
-  spans.map(span => {
-    covered_before(span.end, runs, sums, weighting)
-      - covered_before(span.start, runs, sums, weighting)
-  })
-}
-
-fn covered_before(position: Int, runs: [Span], sums: [i128], weighting: Weighting) -> i128 {
-  proved require are_apart(runs), sums.size == runs.size + 1
-  proved require every count, sum in sums { sum == weight_of_first(count, runs, weighting) }
-  claim result == weight_covered(runs, Span(Int.min_value(), position), weighting) and result >= 0
-
-  at = runs.partition_point(run => run.end <= position)
-  proof run_adds_its_weight(runs, at, position, weighting)
-  run = runs.get(at) else return sums[at]
-  sums[at] + weighting.weight_of(Span(run.start, position))
+  scaled(@total, part, whole)
 }
 
 // The claims are written in terms of these definitions.
@@ -192,6 +116,18 @@ pub spec fn Basis.exact(self) -> ExactBasis {
     covered_weight: @covered_weight,
     overlapped_length: @overlapped_length,
   }
+}
+
+pub spec fn ExactBasis.is_blank(self) -> Bool { @covered_weight == 0 and @total == 0 }
+
+// The running estimate at a position of the basis's gap.
+pub spec fn ExactBasis.estimate_up_to(self, position: Int, weighting: Weighting) -> Int {
+  if @covered_weight == 0 { return rounded(@total, position - @end, @covered_length) }
+  rounded(
+    @total,
+    range_list(@end, position).sum(each => weighting.weight_at(each)),
+    @covered_weight,
+  )
 }
 
 pub spec fn exact_basis(

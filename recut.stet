@@ -4,12 +4,13 @@ pub module
 
 must only panic explicitly
 
-part totals, steps, averages, labels, accruals, bases, calendar, laws
+part totals, steps, averages, labels, accruals, bases, running_sums, calendar, laws
 part proofs/accruals
 part proofs/agreement
 part proofs/bases
 part proofs/calendar
 part proofs/elsewhere
+part proofs/running_sums
 part proofs/steps
 part proofs/totals
 

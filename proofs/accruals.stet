@@ -94,22 +94,6 @@ proof fn next_piece_is_cut(
   prove (pieces + [next])[pieces.size] == next
 }
 
-// The running estimate starts at 0, and only moves the way that its basis's total does.
-proof fn estimate_moves_away(basis: ExactBasis, start: Int, end: Int, weighting: Weighting) {
-  require Int.min_value() <= basis.end <= start <= end <= Int.max_value()
-  require basis.covered_length > 0, basis.covered_weight >= 0
-
-  spec first = basis.estimate_up_to(start, weighting)
-  spec last = basis.estimate_up_to(end, weighting)
-  claim if basis.total >= 0 { 0 <= first <= last }
-  claim if basis.total <= 0 { last <= first <= 0 }
-
-  if basis.covered_weight > 0 {
-    weights_add_up(weighting, basis.end, start, end)
-    weight_is_by_position(weighting, basis.end, end)
-  }
-}
-
 proof fn rounding_skips_wholes(value: Int, times: Int, rest: Int, whole: Int) {
   require times >= 0, 0 <= rest < whole
 

@@ -4,7 +4,7 @@ pub module
 
 must only panic explicitly
 
-part totals, steps, averages, labels, accruals, bases, running_sums, calendar, laws
+part totals, steps, averages, labels, accruals, bases, running_sums, terms, calendar, laws
 part proofs/accruals
 part proofs/agreement
 part proofs/bases

@@ -108,18 +108,18 @@ pub fn accruals(
 
   covered = merged(items.map(item => item.span))
   runs = covered.runs
-  all = span_of_periods(boundaries)
-  reached = spans_in_reach(runs, all, reach)
-  proof heads_are_reached(reached, runs, all, terms)
-  looked_at = reached.map(span => basis_span(span.start, runs[0].start, look_back))
-  proof spans_are_looked_at(looked_at, reached, all, terms)
-  proof first_basis_needs_most(looked_at, reached, boundaries, terms)
-  check_weights(weighting, span_to_weigh_with(looked_at, items, boundaries))
+  in_periods = span_of_periods(boundaries)
+  reached = spans_in_reach(runs, in_periods, reach)
+  proof reached_matches_terms(reached, runs, in_periods, terms)
+  basis_spans = reached.map(span => basis_span(span.start, runs[0].start, look_back))
+  proof basis_spans_match_terms(basis_spans, reached, in_periods, terms)
+  proof first_basis_needs_most(basis_spans, reached, boundaries, terms)
+  check_weights(weighting, span_to_weigh_for_accruals(basis_spans, items, boundaries))
   prove terms.has_weights(boundaries)
 
   recorded = totals_in_units(items, boundaries, weighting)
-  bases = measure_bases(looked_at, items, covered, weighting)
-  proof bases_are_covered(bases, looked_at, reached, all, terms)
+  bases = measure_bases(basis_spans, items, covered, weighting)
+  proof bases_are_covered(bases, basis_spans, reached, in_periods, terms)
 
   // Every running estimate is checked before any period's sums are.
   var pieces = List<List<EstimatedPiece>>()
@@ -128,7 +128,7 @@ pub fn accruals(
       and every done, own in pieces { are_pieces_of(own, recorded.periods[done].span, terms) }
 
     own = estimate_pieces(period.span, reached, bases, weighting)
-    proof cut_gives_pieces(own, period.span, reached, bases, all, terms)
+    proof cut_gives_pieces(own, period.span, reached, bases, in_periods, terms)
     pieces.push(own)
   }
 
@@ -150,7 +150,7 @@ pub fn accruals(
 fn spans_in_reach(runs: [Span], periods: Span, reach: Int) -> List<Span> {
   proved require are_apart(runs), reach >= 1
   claim are_apart(result)
-  claim every span in result { is_head_of_gap(span, runs, periods, reach) }
+  claim every span in result { is_reached_part_of_gap(span, runs, periods, reach) }
   claim reaches_all(result, runs, periods, reach)
 
   earliest = runs.first() else return []
@@ -163,19 +163,19 @@ fn spans_in_reach(runs: [Span], periods: Span, reach: Int) -> List<Span> {
       and covers(runs, gap.start - 1)
   }
 
-  heads =
+  reached =
     gaps.map(gap => if gap.length() > reach { Span(gap.start, gap.start + reach) } else { gap })
-  prove are_apart(heads)
-  prove reaches_all(heads, runs, periods, reach)
-  heads.filter(span => not span.intersection(periods).is_empty())
+  prove are_apart(reached)
+  prove reaches_all(reached, runs, periods, reach)
+  reached.filter(span => not span.intersection(periods).is_empty())
 }
 
 // Returns the positions that `accruals` needs weights for. They make one span, since each basis
 // touches its gap, and each of those gaps is needed all the way into the periods. No later basis
 // needs an earlier position than the first one does.
-fn span_to_weigh_with(bases: [Span], items: [Item<Int>], boundaries: [Int]) -> Span {
+fn span_to_weigh_for_accruals(basis_spans: [Span], items: [Item<Int>], boundaries: [Int]) -> Span {
   proved require boundaries.size > 0, is_rising(boundaries)
-  proved require if bases.first() is some(first) {
+  proved require if basis_spans.first() is some(first) {
     first.start < first.end < boundaries[boundaries.size - 1]
       and boundaries.size > 1
       and not is_covered(first.end, items)
@@ -184,12 +184,12 @@ fn span_to_weigh_with(bases: [Span], items: [Item<Int>], boundaries: [Int]) -> S
   claim every position: Int {
     result.has(position)
       == (needs_weight(position, items, boundaries)
-        or (bases.size > 0 and is_needed_for(position, bases[0], items, boundaries)))
+        or (basis_spans.size > 0 and is_needed_for(position, basis_spans[0], items, boundaries)))
   }
 
-  for_totals = span_to_weigh(items, boundaries)
-  first = bases.first() else return for_totals
-  for_basis = span_to_weigh(items, [first.start, first.end])
+  for_totals = span_to_weigh_for_totals(items, boundaries)
+  first = basis_spans.first() else return for_totals
+  for_basis = span_to_weigh_for_totals(items, [first.start, first.end])
   prove for_totals.has(boundaries[0]) and for_totals.has(boundaries[boundaries.size - 1] - 1)
   prove for_basis.has(first.end - 1) and not for_basis.has(first.end)
   Span(min(for_totals.start, for_basis.start), for_totals.end)

@@ -12,32 +12,33 @@ pub data Basis {
   overlapped_length: i128,  // How many of its positions lie in two or more items.
 }
 
+// Returns the `look_back` positions before the gap, but none before the earliest item's start.
 fn basis_span(gap_start: Int, earliest: Int, look_back: Int) -> Span {
   proved require look_back >= 1
   claim result.start == max(gap_start - look_back, earliest) and result.end == gap_start
 
-  all = Span(earliest, gap_start)
-  if all.length() > look_back { Span(gap_start - look_back, gap_start) } else { all }
+  history = Span(earliest, gap_start)
+  if history.length() > look_back { Span(gap_start - look_back, gap_start) } else { history }
 }
 
-// `covered` holds the positions that the items cover. The spans' starts are in order, as are their
-// ends.
+// Returns a Basis for each span, in the same order, or fails at the first whose total doesn't fit
+// in an Int. `covered` is the items' spans, merged.
 fn measure_bases(
-  spans: [Span],
+  basis_spans: [Span],
   items: [Item<Int>],
   covered: Merged,
   weighting: Weighting,
 ) -> List<Basis> fails EstimateTooLarge {
   proved require are_runs_of(covered.runs, items), are_repeats_of(covered.repeats, items)
-  proved require move_forward(spans)
+  proved require move_forward(basis_spans)
   claim if succeeds {
-    result.size == spans.size and every at, span in spans {
+    result.size == basis_spans.size and every at, span in basis_spans {
       result[at].exact() == exact_basis(span.start, span.end, items, weighting)
     }
   }
 
   claim if fails EstimateTooLarge(error) {
-    error is :basis_total(end) and any span in spans {
+    error is :basis_total(end) and any span in basis_spans {
       span.end == end and not fits(exact_basis(span.start, span.end, items, weighting).total)
     }
   }
@@ -45,17 +46,17 @@ fn measure_bases(
   // A piece that weighs 0 has a share only if its whole item weighs 0.
   weightless = items.filter(item => weighting.weight_of(item.span) == 0)
   prove weightless == weightless_among(items, weighting)
-  weightless_totals = totals_in(weightless, spans, weighting)
-  recorded_totals = totals_in(items, spans, weighting)
+  weightless_totals = totals_in(weightless, basis_spans, weighting)
+  recorded_totals = totals_in(items, basis_spans, weighting)
   even = Weighting.even()
-  lengths = covered_weights(spans, covered.runs, even)
-  weights = covered_weights(spans, covered.runs, weighting)
-  overlapped = covered_weights(spans, covered.repeats, even)
+  lengths = covered_weights(basis_spans, covered.runs, even)
+  weights = covered_weights(basis_spans, covered.runs, weighting)
+  overlapped = covered_weights(basis_spans, covered.repeats, even)
 
   var bases = List<Basis>()
-  for at, span in spans {
+  for at, span in basis_spans {
     invariant bases.size == at and every done, basis in bases {
-      basis.exact() == exact_basis(spans[done].start, spans[done].end, items, weighting)
+      basis.exact() == exact_basis(basis_spans[done].start, basis_spans[done].end, items, weighting)
     }
 
     proof runs_cover_as_items_do(covered.runs, items, span.start, span.end, weighting, even)

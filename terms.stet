@@ -1,5 +1,5 @@
-// The definitions that the claims of `accruals` are written in. They go a position at a time, and
-// share nothing with the code that they check.
+// The definitions that the claims of `accruals` are written in. They go a position at a time,
+// unlike the code that they check.
 
 part of recut
 

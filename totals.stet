@@ -121,7 +121,7 @@ fn totals_in_units(items: [Item<Int>], boundaries: [Int], weighting: Weighting) 
   }
 
   found = slots(items, boundaries)
-  check_weights(weighting, span_to_weigh(items, boundaries))
+  check_weights(weighting, span_to_weigh_for_totals(items, boundaries))
 
   var periods = List<Period<Int>>()
   for at, slot in found {
@@ -152,7 +152,7 @@ fn totals_in_units(items: [Item<Int>], boundaries: [Int], weighting: Weighting) 
 
 // Returns the positions of the periods, and of each item that has a boundary strictly inside it.
 // They make one span, since such an item can only stick out across the first or the last boundary.
-fn span_to_weigh(items: [Item<Int>], boundaries: [Int]) -> Span {
+fn span_to_weigh_for_totals(items: [Item<Int>], boundaries: [Int]) -> Span {
   proved require boundaries.size > 0, is_rising(boundaries)
   claim every position: Int {
     result.has(position) == needs_weight(position, items, boundaries)

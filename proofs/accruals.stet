@@ -3,7 +3,7 @@
 part of recut
 
 // Whether the span starts where a gap does, stays within it and its reach, and ends in the periods.
-spec fn is_head_of_gap(span: Span, runs: [Span], periods: Span, reach: Int) -> Bool {
+spec fn is_reached_part_of_gap(span: Span, runs: [Span], periods: Span, reach: Int) -> Bool {
   overlaps(span, periods)
     and span.end <= min(periods.end, span.start + reach)
     and covers(runs, span.start - 1)
@@ -144,9 +144,9 @@ spec fn are_reached(reached: [Span], periods: Span, terms: Terms) -> Bool {
     }
 }
 
-proof fn heads_are_reached(reached: [Span], runs: [Span], periods: Span, terms: Terms) {
+proof fn reached_matches_terms(reached: [Span], runs: [Span], periods: Span, terms: Terms) {
   require are_runs_of(runs, terms.items), are_apart(reached)
-  require every span in reached { is_head_of_gap(span, runs, periods, terms.reach) }
+  require every span in reached { is_reached_part_of_gap(span, runs, periods, terms.reach) }
   require reaches_all(reached, runs, periods, terms.reach)
 
   claim are_reached(reached, periods, terms)
@@ -159,26 +159,31 @@ proof fn heads_are_reached(reached: [Span], runs: [Span], periods: Span, terms: 
   if runs.size > 0 { prove is_covered(runs[0].start, terms.items) }
 }
 
-spec fn are_looked_at(looked_at: [Span], reached: [Span], terms: Terms) -> Bool {
-  looked_at.size == reached.size and every at, span in looked_at {
+spec fn are_basis_spans_of(basis_spans: [Span], reached: [Span], terms: Terms) -> Bool {
+  basis_spans.size == reached.size and every at, span in basis_spans {
     span.start == max(reached[at].start - terms.look_back, first_covered(terms.items))
       and span.end == reached[at].start
   }
 }
 
-proof fn spans_are_looked_at(looked_at: [Span], reached: [Span], periods: Span, terms: Terms) {
+proof fn basis_spans_match_terms(
+  basis_spans: [Span],
+  reached: [Span],
+  periods: Span,
+  terms: Terms,
+) {
   require terms.look_back >= 1
-  require are_reached(reached, periods, terms), are_looked_at(looked_at, reached, terms)
+  require are_reached(reached, periods, terms), are_basis_spans_of(basis_spans, reached, terms)
 
-  claim move_forward(looked_at)
-  claim if looked_at.first() is some(first) {
+  claim move_forward(basis_spans)
+  claim if basis_spans.first() is some(first) {
     periods.start < periods.end
       and first.end < periods.end
       and not is_covered(first.end, terms.items)
   }
 
   // A basis total that's too large belongs to a position that's within reach.
-  claim every span in looked_at {
+  claim every span in basis_spans {
     position = max(span.end, periods.start)
     periods.has(position)
       and terms.is_reached(position)
@@ -188,7 +193,7 @@ proof fn spans_are_looked_at(looked_at: [Span], reached: [Span], periods: Span, 
 }
 
 proof fn first_basis_needs_most(
-  looked_at: [Span],
+  basis_spans: [Span],
   reached: [Span],
   boundaries: [Int],
   terms: Terms,
@@ -197,12 +202,13 @@ proof fn first_basis_needs_most(
 
   spec periods = Span(boundaries[0], boundaries[boundaries.size - 1])
 
-  require are_reached(reached, periods, terms), are_looked_at(looked_at, reached, terms)
+  require are_reached(reached, periods, terms), are_basis_spans_of(basis_spans, reached, terms)
 
   claim every position: Int {
     terms.needs_weight(position, boundaries)
       == (needs_weight(position, terms.items, boundaries)
-        or (looked_at.size > 0 and is_needed_for(position, looked_at[0], terms.items, boundaries)))
+        or (basis_spans.size > 0
+          and is_needed_for(position, basis_spans[0], terms.items, boundaries)))
   }
 }
 
@@ -215,15 +221,15 @@ spec fn are_measured(bases: [Basis], reached: [Span], terms: Terms) -> Bool {
 
 proof fn bases_are_covered(
   bases: [Basis],
-  looked_at: [Span],
+  basis_spans: [Span],
   reached: [Span],
   periods: Span,
   terms: Terms,
 ) {
-  require terms.look_back >= 1, bases.size == looked_at.size
+  require terms.look_back >= 1, bases.size == basis_spans.size
   require every item in terms.items { item.span.start < item.span.end }
-  require are_reached(reached, periods, terms), are_looked_at(looked_at, reached, terms)
-  require every at, span in looked_at {
+  require are_reached(reached, periods, terms), are_basis_spans_of(basis_spans, reached, terms)
+  require every at, span in basis_spans {
     bases[at].exact() == exact_basis(span.start, span.end, terms.items, terms.weighting)
   }
 

@@ -106,30 +106,42 @@ pub fn accruals(
   if look_back < 1 { fail TooShort.look_back }
   if reach < 1 { fail TooShort.reach }
 
-  covered = merged(items.map(item => item.span))
-  runs = covered.runs
-  in_periods = span_of_periods(boundaries)
-  reached = spans_in_reach(runs, in_periods, reach)
-  proof reached_matches_terms(reached, runs, in_periods, terms)
-  basis_spans = reached.map(span => basis_span(span.start, runs[0].start, look_back))
-  proof basis_spans_match_terms(basis_spans, reached, in_periods, terms)
-  proof first_basis_needs_most(basis_spans, reached, boundaries, terms)
-  check_weights(weighting, span_to_weigh_for_accruals(basis_spans, items, boundaries))
-  prove terms.has_weights(boundaries)
-
+  // The order of these stages is the order in which failures are reported.
+  request = Request { items, boundaries, look_back, reach, weighting }
+  gaps = request.find_gaps()
+  request.check_weights(gaps)
   recorded = totals_in_units(items, boundaries, weighting)
-  bases = measure_bases(basis_spans, items, covered, weighting)
-  proof bases_are_covered(bases, basis_spans, reached, in_periods, terms)
+  bases = request.measure(gaps)
+  pieces = request.estimate(gaps.reached, bases)
+  periods = request.sum_up(recorded, pieces, gaps.covered.runs)
+  Accruals { recorded, periods }
+}
 
-  // Every running estimate is checked before any period's sums are.
-  var pieces = List<List<EstimatedPiece>>()
-  for at, period in recorded.periods {
-    invariant pieces.size == at
-      and every done, own in pieces { are_pieces_of(own, recorded.periods[done].span, terms) }
+// The arguments of one call of `accruals`. Each of its stages is a method.
+data Request {
+  items: [Item<Int>],
+  boundaries: [Int],
+  look_back: Int,
+  reach: Int,
+  weighting: read Weighting,
+}
 
-    own = estimate_pieces(period.span, reached, bases, weighting)
-    proof cut_gives_pieces(own, period.span, reached, bases, in_periods, terms)
-    pieces.push(own)
+// Returns each period's accrual, from what's recorded in it and its estimated pieces.
+fn Request.sum_up(
+  self,
+  recorded: Totals,
+  pieces: [List<EstimatedPiece>],
+  runs: [Span],
+) -> List<Accrual> fails EstimateTooLarge {
+  proved require @is_valid(), are_runs_of(runs, @items), @has_pieces(pieces)
+  proved require are_totals_of(recorded, @items, @boundaries, @weighting)
+  spec terms = @terms()
+  claim if succeeds { terms.estimates_fit(@boundaries) }
+  claim if fails EstimateTooLarge(error) { terms.is_too_large(error, @boundaries) }
+  claim if succeeds {
+    result.size == @boundaries.size - 1 and every at, period in result {
+      is_accrual_of(period, Span(@boundaries[at], @boundaries[at + 1]), terms)
+    }
   }
 
   var periods = List<Accrual>()
@@ -141,103 +153,8 @@ pub fn accruals(
     periods.push(accrue(at, period, pieces[at], runs))
   }
 
-  proof accrued_numbers_fit(periods, boundaries, terms)
-  Accruals { recorded, periods }
-}
-
-// Returns a span for each gap that has positions within reach in the periods. It runs from the
-// gap's own start, which may come before the periods, to the last of those positions.
-fn spans_in_reach(runs: [Span], periods: Span, reach: Int) -> List<Span> {
-  proved require are_apart(runs), reach >= 1
-  claim are_apart(result)
-  claim every span in result { is_reached_part_of_gap(span, runs, periods, reach) }
-  claim reaches_all(result, runs, periods, reach)
-
-  earliest = runs.first() else return []
-  gaps = gaps_in(runs, Span(earliest.start, periods.end))
-  prove every gap in gaps {
-    covers(gaps, gap.start)
-      and covers(gaps, gap.end - 1)
-      and earliest.start < gap.start
-      and not covers(gaps, gap.start - 1)
-      and covers(runs, gap.start - 1)
-  }
-
-  reached =
-    gaps.map(gap => if gap.length() > reach { Span(gap.start, gap.start + reach) } else { gap })
-  prove are_apart(reached)
-  prove reaches_all(reached, runs, periods, reach)
-  reached.filter(span => not span.intersection(periods).is_empty())
-}
-
-// Returns the positions that `accruals` needs weights for. They make one span, since each basis
-// touches its gap, and each of those gaps is needed all the way into the periods. No later basis
-// needs an earlier position than the first one does.
-fn span_to_weigh_for_accruals(basis_spans: [Span], items: [Item<Int>], boundaries: [Int]) -> Span {
-  proved require boundaries.size > 0, is_rising(boundaries)
-  proved require if basis_spans.first() is some(first) {
-    first.start < first.end < boundaries[boundaries.size - 1]
-      and boundaries.size > 1
-      and not is_covered(first.end, items)
-  }
-
-  claim every position: Int {
-    result.has(position)
-      == (needs_weight(position, items, boundaries)
-        or (basis_spans.size > 0 and is_needed_for(position, basis_spans[0], items, boundaries)))
-  }
-
-  for_totals = span_to_weigh_for_totals(items, boundaries)
-  first = basis_spans.first() else return for_totals
-  for_basis = span_to_weigh_for_totals(items, [first.start, first.end])
-  prove for_totals.has(boundaries[0]) and for_totals.has(boundaries[boundaries.size - 1] - 1)
-  prove for_basis.has(first.end - 1) and not for_basis.has(first.end)
-  Span(min(for_totals.start, for_basis.start), for_totals.end)
-}
-
-// As in `share`, it's the running amount that's rounded, so that days add up to months.
-fn estimate_pieces(
-  period: Span,
-  reached: [Span],
-  bases: [Basis],
-  weighting: Weighting,
-) -> List<EstimatedPiece> fails EstimateTooLarge {
-  proved require period.start < period.end, are_apart(reached), are_bases_for(bases, reached)
-  claim if succeeds {
-    is_cut_from(result, reached.size, period, reached, bases, weighting)
-  }
-
-  claim if fails EstimateTooLarge(error) {
-    error is :running_estimate(end) and any at, span in reached {
-      overlaps(span, period)
-        and not bases[at].exact().is_blank()
-        and end == min(span.end, period.end)
-        and not fits(bases[at].exact().estimate_up_to(end, weighting))
-    }
-  }
-
-  var pieces = List<EstimatedPiece>()
-  from = reached.partition_point(span => span.end <= period.start)
-  for at in from..reached.size {
-    invariant is_cut_from(pieces, at, period, reached, bases, weighting)
-
-    if reached[at].start >= period.end { break }
-    (span, basis) = (reached[at].intersection(period), bases[at])
-
-    // Such a basis says nothing about what its gap costs, so 0 would be a guess.
-    if basis.covered_weight == 0 and basis.total == 0 { continue }
-    proof estimate_moves_away(basis.exact(), span.start, span.end, weighting)
-    last = basis.running_estimate(span.end, weighting) else fail :running_estimate(span.end)
-    first = basis.running_estimate(span.start, weighting)
-      else panic("a running estimate only moves away from 0")
-    piece = EstimatedPiece { span, amount: last - first, basis }
-
-    // Without this the proof takes a long search, which each importer would have to repeat.
-    proof next_piece_is_cut(pieces, piece, at, period, reached, bases, weighting)
-    pieces.push(piece)
-  }
-
-  pieces
+  proof accrued_numbers_fit(periods, @boundaries, terms)
+  periods
 }
 
 // Unlike a portion, this can be more than the value. It's none if it doesn't fit in an Int.

@@ -21,6 +21,22 @@ fn basis_span(gap_start: Int, earliest: Int, look_back: Int) -> Span {
   if history.length() > look_back { Span(gap_start - look_back, gap_start) } else { history }
 }
 
+// Returns the basis of each of the gaps.
+fn Request.measure(self, gaps: Gaps) -> List<Basis> fails EstimateTooLarge {
+  proved require @is_valid(), @has_gaps(gaps)
+  spec terms = @terms()
+  claim if succeeds {
+    are_bases_for(result, gaps.reached) and are_measured(result, gaps.reached, terms)
+  }
+
+  claim if fails EstimateTooLarge(error) { terms.is_too_large(error, @boundaries) }
+
+  proof basis_spans_match_terms(gaps.basis_spans, gaps.reached, @periods(), terms)
+  bases = measure_bases(gaps.basis_spans, @items, gaps.covered, @weighting)
+  proof bases_are_covered(bases, gaps.basis_spans, gaps.reached, @periods(), terms)
+  bases
+}
+
 // Returns a Basis for each span, in the same order, or fails at the first whose total doesn't fit
 // in an Int. `covered` is the items' spans, merged.
 fn measure_bases(

@@ -4,7 +4,8 @@ pub module
 
 must only panic explicitly
 
-part totals, steps, averages, labels, accruals, bases, running_sums, terms, calendar, laws
+part totals, steps, averages, labels, calendar, laws
+part accruals, gaps, bases, running_sums, estimates, terms
 part proofs/accruals
 part proofs/agreement
 part proofs/bases

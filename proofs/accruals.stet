@@ -2,6 +2,35 @@
 
 part of recut
 
+spec fn Request.terms(self) -> Terms {
+  Terms { items: @items, look_back: @look_back, reach: @reach, weighting: @weighting }
+}
+
+spec fn Request.is_valid(self) -> Bool {
+  can_cut(@items, @boundaries) and @look_back >= 1 and @reach >= 1
+}
+
+// The span that the periods make together.
+spec fn Request.periods(self) -> Span {
+  last = @boundaries.last() else return Span(0, 0)
+  Span(@boundaries[0], last)
+}
+
+// What `find_gaps` hands on to the later stages.
+spec fn Request.has_gaps(self, gaps: Gaps) -> Bool {
+  are_runs_of(gaps.covered.runs, @items)
+    and are_repeats_of(gaps.covered.repeats, @items)
+    and are_reached(gaps.reached, @periods(), @terms())
+    and are_basis_spans_of(gaps.basis_spans, gaps.reached, @terms())
+}
+
+// What `estimate` hands on to `sum_up`.
+spec fn Request.has_pieces(self, pieces: [List<EstimatedPiece>]) -> Bool {
+  pieces.size == @boundaries.size - 1 and every at, own in pieces {
+    are_pieces_of(own, Span(@boundaries[at], @boundaries[at + 1]), @terms())
+  }
+}
+
 // Whether the span starts where a gap does, stays within it and its reach, and ends in the periods.
 spec fn is_reached_part_of_gap(span: Span, runs: [Span], periods: Span, reach: Int) -> Bool {
   overlaps(span, periods)

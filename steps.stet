@@ -74,66 +74,11 @@ pub spec fn stepped(total: Int, step: Int) -> Int {
   (2 * total + step).floor_div(2 * step) * step
 }
 
-pub spec fn stepped_before(
-  items: [Item<Int>],
-  position: Int,
-  weighting: Weighting,
-  step: Int,
-) -> Int {
-  stepped(total_before(items, position, weighting), step)
-}
-
-pub spec fn stepped_in(items: [Item<Int>], span: Span, weighting: Weighting, step: Int) -> Int {
-  stepped_before(items, span.end, weighting, step)
-    - stepped_before(items, span.start, weighting, step)
-}
-
-pub spec fn has_stepped_total(
-  period: Period<Int>,
-  items: [Item<Int>],
-  weighting: Weighting,
-  step: Int,
-) -> Bool {
-  (period.value else 0) == stepped_in(items, period.span, weighting, step)
-    and has_right_pieces(period, items, weighting)
-}
-
 pub spec fn differs_only_in_total(period: Period<Int>, other: Period<Int>) -> Bool {
   period.span == other.span
     and identical(period.pieces, other.pieces)
     and period.coverage == other.coverage
     and (period.value is none) == (other.value is none)
-}
-
-pub spec fn steps_fit(
-  items: [Item<Int>],
-  boundaries: [Int],
-  weighting: Weighting,
-  step: Int,
-) -> Bool {
-  last = boundaries.last() else return false
-  fits(stepped_before(items, boundaries[0], weighting, step))
-    and fits(items.sum(item => item.value) - stepped_before(items, last, weighting, step))
-    and every at in 0..boundaries.size - 1 {
-      fits(stepped_in(items, Span(boundaries[at], boundaries[at + 1]), weighting, step))
-    }
-}
-
-// Whether the total that the error names really doesn't fit, once it's rounded.
-pub spec fn is_too_large_in_steps(
-  error: TooLarge,
-  items: [Item<Int>],
-  boundaries: [Int],
-  weighting: Weighting,
-  step: Int,
-) -> Bool {
-  last = boundaries.last() else return false
-  match error {
-    :period(at) => 0 <= at < boundaries.size - 1
-      and not fits(stepped_in(items, Span(boundaries[at], boundaries[at + 1]), weighting, step))
-    :before => not fits(stepped_before(items, boundaries[0], weighting, step))
-    :after => not fits(items.sum(item => item.value) - stepped_before(items, last, weighting, step))
-  }
 }
 
 // All that comes before the period at this index.

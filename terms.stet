@@ -68,19 +68,6 @@ pub spec fn has_right_amount(piece: EstimatedPiece, weighting: Weighting) -> Boo
 
 pub spec fn spans_of(pieces: [EstimatedPiece]) -> [Span] { pieces.map(piece => piece.span) }
 
-pub spec fn are_totals_of(
-  spread: Totals,
-  items: [Item<Int>],
-  boundaries: [Int],
-  weighting: Weighting,
-) -> Bool {
-  is_cut_of(spread.periods, items, boundaries, weighting)
-    and (every period in spread.periods { has_right_total(period, items, weighting) })
-    and spread.before == total_before(items, boundaries[0], weighting)
-    and spread.before + spread.periods.sum(period => period.value else 0) + spread.after
-      == items.sum(item => item.value)
-}
-
 // Whether the pieces are the longest runs of the span's estimated positions, in order, each with
 // its gap's basis and the right amount.
 pub spec fn are_pieces_of(pieces: [EstimatedPiece], span: Span, terms: Terms) -> Bool {

@@ -61,23 +61,8 @@ pub fn totals(
       }
   }
 
-  claim if succeeds { is_cut_of(result.periods, items, boundaries, weighting) }
   claim if succeeds {
-    every period in result.periods { has_stepped_total(period, items, weighting, step) }
-  }
-
-  claim if succeeds and step == 1 {
-    every period in result.periods { has_right_total(period, items, weighting) }
-  }
-
-  claim if succeeds {
-    result.before == stepped_before(items, boundaries[0], weighting, step)
-  }
-
-  // Nothing is lost or made up, whatever the step.
-  claim if succeeds {
-    result.before + result.periods.sum(period => period.value else 0) + result.after
-      == items.sum(item => item.value)
+    are_stepped_totals_of(result, items, boundaries, weighting, step)
   }
 
   check_cuts(items, boundaries)
@@ -105,20 +90,7 @@ fn totals_in_units(items: [Item<Int>], boundaries: [Int], weighting: Weighting) 
       and is_too_large(error, items, boundaries, weighting)
   }
 
-  claim if succeeds { is_cut_of(result.periods, items, boundaries, weighting) }
-  claim if succeeds {
-    every period in result.periods { has_right_total(period, items, weighting) }
-  }
-
-  claim if succeeds {
-    result.before == total_before(items, boundaries[0], weighting)
-  }
-
-  // Nothing is lost or made up.
-  claim if succeeds {
-    result.before + result.periods.sum(period => period.value else 0) + result.after
-      == items.sum(item => item.value)
-  }
+  claim if succeeds { are_totals_of(result, items, boundaries, weighting) }
 
   found = slots(items, boundaries)
   check_weights(weighting, span_to_weigh_for_totals(items, boundaries))
@@ -274,8 +246,43 @@ pub spec fn total_in(items: [Item<Int>], span: Span, weighting: Weighting) -> In
   total_before(items, span.end, weighting) - total_before(items, span.start, weighting)
 }
 
-pub spec fn has_right_total(period: Period<Int>, items: [Item<Int>], weighting: Weighting) -> Bool {
-  (period.value else 0) == total_in(items, period.span, weighting)
+pub spec fn stepped_before(
+  items: [Item<Int>],
+  position: Int,
+  weighting: Weighting,
+  step: Int,
+) -> Int {
+  stepped(total_before(items, position, weighting), step)
+}
+
+pub spec fn stepped_in(items: [Item<Int>], span: Span, weighting: Weighting, step: Int) -> Int {
+  stepped_before(items, span.end, weighting, step)
+    - stepped_before(items, span.start, weighting, step)
+}
+
+// Whether this is what `totals` should give.
+pub spec fn are_stepped_totals_of(
+  spread: Totals,
+  items: [Item<Int>],
+  boundaries: [Int],
+  weighting: Weighting,
+  step: Int,
+) -> Bool {
+  is_cut_of(spread.periods, items, boundaries, weighting)
+    and (every period in spread.periods { has_stepped_total(period, items, weighting, step) })
+    and spread.before == stepped_before(items, boundaries[0], weighting, step)
+    // Nothing is lost or made up, whatever the step.
+    and spread.before + spread.periods.sum(period => period.value else 0) + spread.after
+      == items.sum(item => item.value)
+}
+
+pub spec fn has_stepped_total(
+  period: Period<Int>,
+  items: [Item<Int>],
+  weighting: Weighting,
+  step: Int,
+) -> Bool {
+  (period.value else 0) == stepped_in(items, period.span, weighting, step)
     and has_right_pieces(period, items, weighting)
 }
 
@@ -324,30 +331,62 @@ pub spec fn is_first_missing_for_totals(
 
 spec fn fits(total: Int) -> Bool { Int.min_value() <= total <= Int.max_value() }
 
-pub spec fn totals_fit(items: [Item<Int>], boundaries: [Int], weighting: Weighting) -> Bool {
-  boundaries.size > 0
-    and fits(total_before(items, boundaries[0], weighting))
-    and fits(
-      items.sum(item => item.value)
-        - total_before(items, boundaries[boundaries.size - 1], weighting)
-    )
+// Whether `before`, `after` and each period's total fit in an Int, once they're rounded.
+pub spec fn steps_fit(
+  items: [Item<Int>],
+  boundaries: [Int],
+  weighting: Weighting,
+  step: Int,
+) -> Bool {
+  last = boundaries.last() else return false
+  fits(stepped_before(items, boundaries[0], weighting, step))
+    and fits(items.sum(item => item.value) - stepped_before(items, last, weighting, step))
     and every at in 0..boundaries.size - 1 {
-      fits(total_in(items, Span(boundaries[at], boundaries[at + 1]), weighting))
+      fits(stepped_in(items, Span(boundaries[at], boundaries[at + 1]), weighting, step))
     }
 }
 
-// Whether the total that the error names really doesn't fit.
+// Whether the total that the error names really doesn't fit, once it's rounded.
+pub spec fn is_too_large_in_steps(
+  error: TooLarge,
+  items: [Item<Int>],
+  boundaries: [Int],
+  weighting: Weighting,
+  step: Int,
+) -> Bool {
+  last = boundaries.last() else return false
+  match error {
+    :period(at) => 0 <= at < boundaries.size - 1
+      and not fits(stepped_in(items, Span(boundaries[at], boundaries[at + 1]), weighting, step))
+    :before => not fits(stepped_before(items, boundaries[0], weighting, step))
+    :after => not fits(items.sum(item => item.value) - stepped_before(items, last, weighting, step))
+  }
+}
+
+// A step of 1 is the same as none, so these are just names for that case of the rules above.
+
+pub spec fn are_totals_of(
+  spread: Totals,
+  items: [Item<Int>],
+  boundaries: [Int],
+  weighting: Weighting,
+) -> Bool {
+  are_stepped_totals_of(spread, items, boundaries, weighting, 1)
+}
+
+pub spec fn has_right_total(period: Period<Int>, items: [Item<Int>], weighting: Weighting) -> Bool {
+  has_stepped_total(period, items, weighting, 1)
+}
+
+pub spec fn totals_fit(items: [Item<Int>], boundaries: [Int], weighting: Weighting) -> Bool {
+  steps_fit(items, boundaries, weighting, 1)
+}
+
 pub spec fn is_too_large(
   error: TooLarge,
   items: [Item<Int>],
   boundaries: [Int],
   weighting: Weighting,
 ) -> Bool {
-  last = boundaries.last() else return false
-  match error {
-    :period(at) => 0 <= at < boundaries.size - 1
-      and not fits(total_in(items, Span(boundaries[at], boundaries[at + 1]), weighting))
-    :before => not fits(total_before(items, boundaries[0], weighting))
-    :after => not fits(items.sum(item => item.value) - total_before(items, last, weighting))
-  }
+  is_too_large_in_steps(error, items, boundaries, weighting, 1)
 }

@@ -1,9 +1,46 @@
-// Rules that follow from the claims of the four calls. Nothing here is compiled.
+// Rules that follow from the claims of the four calls. Nothing here is compiled. The groups are:
+// 1. Fine periods add up to coarse ones.
+// 2. Rounding is fair.
+// 3. Coverage follows from the items.
+// 4. Estimates rest on what was recorded before them.
+// 5. No answer rests on a weight that wasn't given.
 
 part of recut
 
+// 1. Fine periods add up to coarse ones.
+
 // If the coarse period at `at` has the same ends as the fine periods in from..to, then their totals
-// add up to its total. The two sets of boundaries needn't have anything else in common.
+// add up to its total, with any step that both calls share, and it's unknown exactly when they all
+// are. The two sets of boundaries needn't have anything else in common.
+pub proof fn fine_steps_add_up_to_coarse(
+  items: [Item<Int>],
+  weighting: Weighting,
+  step: Int,
+  coarse: [Int],
+  fine: [Int],
+  at: Int,
+  from: Int,
+  to: Int,
+) {
+  require 0 <= at < coarse.size - 1, 0 <= from <= to < fine.size
+  require coarse[at] == fine[from], coarse[at + 1] == fine[to]
+  require can_be_passed(items, coarse), can_be_passed(items, fine), fits(step)
+
+  claim if totals(items, coarse, weighting, step) returns large
+      and totals(items, fine, weighting, step) returns small {
+    (large.periods[at].value else 0) == small.periods[from..to].sum(period => period.value else 0)
+      and (large.periods[at].value is none)
+        == every period in small.periods[from..to] { period.value is none }
+  }
+
+  if totals(items, fine, weighting, step) returns small {
+    neighbors_add_up(small.periods, items, fine, weighting, step, from, to)
+    neighbors_are_unknown(small.periods, items, fine, weighting, from, to)
+  }
+}
+
+// The sum from `fine_steps_add_up_to_coarse`, for calls with no step. Use that law if you pass a
+// step, or need to know which periods are unknown.
 pub proof fn fine_adds_up_to_coarse(
   items: [Item<Int>],
   weighting: Weighting,
@@ -57,6 +94,41 @@ pub proof fn fine_pieces_add_up_to_coarse(
   }
 }
 
+// If the coarse period at `at` has the same ends as the fine periods in from..to, then their
+// estimates add up to its estimate, and it has none exactly when they all have none.
+pub proof fn fine_estimates_add_up_to_coarse(
+  items: [Item<Int>],
+  look_back: Int,
+  reach: Int,
+  weighting: Weighting,
+  coarse: [Int],
+  fine: [Int],
+  at: Int,
+  from: Int,
+  to: Int,
+) {
+  require 0 <= at < coarse.size - 1, 0 <= from <= to < fine.size
+  require coarse[at] == fine[from], coarse[at + 1] == fine[to]
+  require can_be_passed(items, coarse), can_be_passed(items, fine), fits(look_back), fits(reach)
+
+  claim if accruals(items, coarse, look_back, reach, weighting) returns large
+      and accruals(items, fine, look_back, reach, weighting) returns small {
+    (large.periods[at].estimate else 0)
+        == small.periods[from..to].sum(period => period.estimate else 0)
+      and (large.periods[at].estimate is none)
+        == every period in small.periods[from..to] { period.estimate is none }
+  }
+
+  spec terms = Terms { items, look_back, reach, weighting }
+  if accruals(items, coarse, look_back, reach, weighting) returns large {
+    neighbors_are_estimated(large.periods, coarse, at, at + 1, terms)
+  }
+
+  if accruals(items, fine, look_back, reach, weighting) returns small {
+    neighbors_are_estimated(small.periods, fine, from, to, terms)
+  }
+}
+
 // A coarse period is unknown exactly when all of its fine ones are, for each kind of value.
 pub proof fn coarse_is_unknown_when_fine_are(
   amounts: [Item<Int>],
@@ -103,6 +175,8 @@ pub proof fn coarse_is_unknown_when_fine_are(
   }
 }
 
+// 2. Rounding is fair.
+
 // The share of any part of an item is less than one unit from its exact proportion. It never has
 // the opposite sign to the item's value, and is never more than all of it.
 pub proof fn shares_are_fair(item: Item<Int>, span: Span, weighting: Weighting) {
@@ -133,6 +207,38 @@ pub proof fn refund_cancels_bill(
 
   claim exact_share(bill, span, weighting) + exact_share(refund, span, weighting) == 0
 }
+
+// A step makes each known total a multiple of it, and moves every total by less than a step. It
+// changes nothing else, and lets no call succeed that would fail without it.
+pub proof fn step_only_rounds(
+  items: [Item<Int>],
+  boundaries: [Int],
+  weighting: Weighting,
+  step: Int,
+) {
+  require can_be_passed(items, boundaries), fits(step)
+
+  claim if totals(items, boundaries, weighting, step) returns spread {
+    totals(items, boundaries, weighting) returns exact and is_rounding_of(spread, exact, step)
+  }
+
+  if totals(items, boundaries, weighting, step) returns spread
+      and totals(items, boundaries, weighting) returns exact {
+    prove every at, period in spread.periods {
+      differs_only_in_total(period, exact.periods[at])
+        and is_rounded_total(period.value else 0, exact.periods[at].value else 0, step)
+    } by {
+      only_totals_can_differ(period, exact.periods[at], items, weighting)
+      stepped_difference_is_close(
+        total_before(items, boundaries[at], weighting),
+        total_before(items, boundaries[at + 1], weighting),
+        step,
+      )
+    }
+  }
+}
+
+// 3. Coverage follows from the items.
 
 // A period is complete exactly when each of its positions is in some item. The three calls all
 // claim `is_period_of` for each period that they return.
@@ -184,132 +290,7 @@ pub proof fn overlap_counts_shared_positions<Value: Owned>(
   }
 }
 
-// If a call succeeds with a weighting that has no `elsewhere`, it succeeds with any `elsewhere`,
-// and gives the very same result.
-pub proof fn elsewhere_changes_no_answer(
-  amounts: [Item<Int>],
-  readings: [Item<F64>],
-  names: [Item<Text>],
-  boundaries: [Int],
-  stretches: [Stretch],
-  elsewhere: Int,
-  bare: Weighting,
-  filled: Weighting,
-) {
-  require can_be_passed(amounts, boundaries),
-    can_be_passed(readings, boundaries),
-    can_be_passed(names, boundaries)
-  require stretches.size <= Size.max_items(), fits(elsewhere)
-  require Weighting(stretches) returns without and identical(without, bare)
-  require Weighting(stretches, elsewhere) returns given and identical(given, filled)
-
-  claim if totals(amounts, boundaries, bare) returns answer {
-    identical(totals(amounts, boundaries, filled), answer)
-  }
-
-  // This takes two claims, since no proof rules out the panic for a mean that's NaN.
-  claim if averages(readings, boundaries, bare) returns _ {
-    not (averages(readings, boundaries, filled) fails)
-  }
-
-  claim if averages(readings, boundaries, bare) returns answer
-      and averages(readings, boundaries, filled) returns other {
-    identical(other, answer)
-  }
-
-  claim if labels(names, boundaries, bare) returns answer {
-    identical(labels(names, boundaries, filled), answer)
-  }
-
-  // A call reads only weights that `bare` has, and `filled` has the same ones.
-  prove keeps_weights(filled, bare)
-
-  totals_agree(amounts, boundaries, bare, filled, 1)
-  averages_agree(readings, boundaries, bare, filled)
-  labels_agree(names, boundaries, bare, filled)
-}
-
-// A step makes each known total a multiple of it, and moves every total by less than a step. It
-// changes nothing else, and lets no call succeed that would fail without it.
-pub proof fn step_only_rounds(
-  items: [Item<Int>],
-  boundaries: [Int],
-  weighting: Weighting,
-  step: Int,
-) {
-  require can_be_passed(items, boundaries), fits(step)
-
-  claim if totals(items, boundaries, weighting, step) returns spread {
-    totals(items, boundaries, weighting) returns exact and is_rounding_of(spread, exact, step)
-  }
-
-  if totals(items, boundaries, weighting, step) returns spread
-      and totals(items, boundaries, weighting) returns exact {
-    prove every at, period in spread.periods {
-      differs_only_in_total(period, exact.periods[at])
-        and is_rounded_total(period.value else 0, exact.periods[at].value else 0, step)
-    } by {
-      only_totals_can_differ(period, exact.periods[at], items, weighting)
-      stepped_difference_is_close(
-        total_before(items, boundaries[at], weighting),
-        total_before(items, boundaries[at + 1], weighting),
-        step,
-      )
-    }
-  }
-}
-
-// With any step that both calls share, fine periods still add up to a coarse one with the same
-// ends, and it's unknown exactly when they all are.
-pub proof fn fine_steps_add_up_to_coarse(
-  items: [Item<Int>],
-  weighting: Weighting,
-  step: Int,
-  coarse: [Int],
-  fine: [Int],
-  at: Int,
-  from: Int,
-  to: Int,
-) {
-  require 0 <= at < coarse.size - 1, 0 <= from <= to < fine.size
-  require coarse[at] == fine[from], coarse[at + 1] == fine[to]
-  require can_be_passed(items, coarse), can_be_passed(items, fine), fits(step)
-
-  claim if totals(items, coarse, weighting, step) returns large
-      and totals(items, fine, weighting, step) returns small {
-    (large.periods[at].value else 0) == small.periods[from..to].sum(period => period.value else 0)
-      and (large.periods[at].value is none)
-        == every period in small.periods[from..to] { period.value is none }
-  }
-
-  if totals(items, fine, weighting, step) returns small {
-    neighbors_add_up(small.periods, items, fine, weighting, step, from, to)
-    neighbors_are_unknown(small.periods, items, fine, weighting, from, to)
-  }
-}
-
-// With any step, if `totals` succeeds with a weighting that has no `elsewhere`, it succeeds with
-// any `elsewhere`, and gives the very same result.
-pub proof fn elsewhere_changes_no_stepped_total(
-  items: [Item<Int>],
-  boundaries: [Int],
-  step: Int,
-  stretches: [Stretch],
-  elsewhere: Int,
-  bare: Weighting,
-  filled: Weighting,
-) {
-  require can_be_passed(items, boundaries), fits(step)
-  require stretches.size <= Size.max_items(), fits(elsewhere)
-  require Weighting(stretches) returns without and identical(without, bare)
-  require Weighting(stretches, elsewhere) returns given and identical(given, filled)
-
-  claim if totals(items, boundaries, bare, step) returns answer {
-    identical(totals(items, boundaries, filled, step), answer)
-  }
-
-  totals_agree(items, boundaries, bare, filled, step)
-}
+// 4. Estimates rest on what was recorded before them.
 
 // No estimated position is covered, and each is within reach of an item that ended before it. An
 // estimate's basis has some weight or some total, and it never has the opposite sign to that total.
@@ -374,41 +355,6 @@ pub proof fn basis_matches_period(period: Period<Int>, items: [Item<Int>], weigh
   }
 }
 
-// If the coarse period at `at` has the same ends as the fine periods in from..to, then their
-// estimates add up to its estimate, and it has none exactly when they all have none.
-pub proof fn fine_estimates_add_up_to_coarse(
-  items: [Item<Int>],
-  look_back: Int,
-  reach: Int,
-  weighting: Weighting,
-  coarse: [Int],
-  fine: [Int],
-  at: Int,
-  from: Int,
-  to: Int,
-) {
-  require 0 <= at < coarse.size - 1, 0 <= from <= to < fine.size
-  require coarse[at] == fine[from], coarse[at + 1] == fine[to]
-  require can_be_passed(items, coarse), can_be_passed(items, fine), fits(look_back), fits(reach)
-
-  claim if accruals(items, coarse, look_back, reach, weighting) returns large
-      and accruals(items, fine, look_back, reach, weighting) returns small {
-    (large.periods[at].estimate else 0)
-        == small.periods[from..to].sum(period => period.estimate else 0)
-      and (large.periods[at].estimate is none)
-        == every period in small.periods[from..to] { period.estimate is none }
-  }
-
-  spec terms = Terms { items, look_back, reach, weighting }
-  if accruals(items, coarse, look_back, reach, weighting) returns large {
-    neighbors_are_estimated(large.periods, coarse, at, at + 1, terms)
-  }
-
-  if accruals(items, fine, look_back, reach, weighting) returns small {
-    neighbors_are_estimated(small.periods, fine, from, to, terms)
-  }
-}
-
 // Adding an item that starts at or after a period's end changes nothing in that period, whether
 // recorded or estimated.
 pub proof fn later_item_changes_nothing(
@@ -449,6 +395,76 @@ pub proof fn later_item_changes_nothing(
   }
 }
 
+// 5. No answer rests on a weight that wasn't given.
+
+// With any step, if `totals` succeeds with a weighting that has no `elsewhere`, it succeeds with
+// any `elsewhere`, and gives the very same result.
+pub proof fn elsewhere_changes_no_stepped_total(
+  items: [Item<Int>],
+  boundaries: [Int],
+  step: Int,
+  stretches: [Stretch],
+  elsewhere: Int,
+  bare: Weighting,
+  filled: Weighting,
+) {
+  require can_be_passed(items, boundaries), fits(step)
+  require stretches.size <= Size.max_items(), fits(elsewhere)
+  require Weighting(stretches) returns without and identical(without, bare)
+  require Weighting(stretches, elsewhere) returns given and identical(given, filled)
+
+  claim if totals(items, boundaries, bare, step) returns answer {
+    identical(totals(items, boundaries, filled, step), answer)
+  }
+
+  totals_agree(items, boundaries, bare, filled, step)
+}
+
+// The same holds for `averages` and `labels`, so use this law for those. What it says of `totals`
+// is just `elsewhere_changes_no_stepped_total` with a step of 1.
+pub proof fn elsewhere_changes_no_answer(
+  amounts: [Item<Int>],
+  readings: [Item<F64>],
+  names: [Item<Text>],
+  boundaries: [Int],
+  stretches: [Stretch],
+  elsewhere: Int,
+  bare: Weighting,
+  filled: Weighting,
+) {
+  require can_be_passed(amounts, boundaries),
+    can_be_passed(readings, boundaries),
+    can_be_passed(names, boundaries)
+  require stretches.size <= Size.max_items(), fits(elsewhere)
+  require Weighting(stretches) returns without and identical(without, bare)
+  require Weighting(stretches, elsewhere) returns given and identical(given, filled)
+
+  claim if totals(amounts, boundaries, bare) returns answer {
+    identical(totals(amounts, boundaries, filled), answer)
+  }
+
+  // This takes two claims, since no proof rules out the panic for a mean that's NaN.
+  claim if averages(readings, boundaries, bare) returns _ {
+    not (averages(readings, boundaries, filled) fails)
+  }
+
+  claim if averages(readings, boundaries, bare) returns answer
+      and averages(readings, boundaries, filled) returns other {
+    identical(other, answer)
+  }
+
+  claim if labels(names, boundaries, bare) returns answer {
+    identical(labels(names, boundaries, filled), answer)
+  }
+
+  // A call reads only weights that `bare` has, and `filled` has the same ones.
+  prove keeps_weights(filled, bare)
+
+  totals_agree(amounts, boundaries, bare, filled, 1)
+  averages_agree(readings, boundaries, bare, filled)
+  labels_agree(names, boundaries, bare, filled)
+}
+
 // As with the other calls, if `accruals` succeeds with a weighting that has no `elsewhere`, it
 // succeeds with any `elsewhere`, and gives the very same result.
 pub proof fn elsewhere_changes_no_accrual(
@@ -475,6 +491,8 @@ pub proof fn elsewhere_changes_no_accrual(
 
   accruals_agree_elsewhere(items, boundaries, look_back, reach, bare, filled)
 }
+
+// The claims are written in terms of these definitions.
 
 // What the item at this index has among the pieces, which is 0 if none of them is from it.
 pub spec fn amount_from(index: Int, pieces: [Piece<Int>]) -> Int {

@@ -59,9 +59,7 @@ pub proof fn fine_adds_up_to_coarse(
     (large.periods[at].value else 0) == small.periods[from..to].sum(period => period.value else 0)
   }
 
-  if totals(items, fine, weighting) returns small {
-    neighbors_add_up(small.periods, items, fine, weighting, 1, from, to)
-  }
+  fine_steps_add_up_to_coarse(items, weighting, 1, coarse, fine, at, from, to)
 }
 
 // The same holds for each item by itself: its fine pieces add up to its coarse piece.
@@ -460,7 +458,7 @@ pub proof fn elsewhere_changes_no_answer(
   // A call reads only weights that `bare` has, and `filled` has the same ones.
   prove keeps_weights(filled, bare)
 
-  totals_agree(amounts, boundaries, bare, filled, 1)
+  elsewhere_changes_no_stepped_total(amounts, boundaries, 1, stretches, elsewhere, bare, filled)
   averages_agree(readings, boundaries, bare, filled)
   labels_agree(names, boundaries, bare, filled)
 }

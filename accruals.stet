@@ -157,18 +157,6 @@ fn Request.sum_up(
   periods
 }
 
-// Unlike a portion, this can be more than the value. It's none if it doesn't fit in an Int.
-fn scaled(value: Int, part: i128, whole: i128) -> Int? {
-  proved require part >= 0, whole > 0
-  claim (result is not none) == fits(rounded(value, part, whole))
-  claim if result is some(amount) { amount == rounded(value, part, whole) }
-
-  (times, rest) = (part / whole, part % whole)
-  proof rounding_skips_wholes(value, times, rest, whole)
-  multiple = try i128(value).checked_mul(times)
-  Int.of(try multiple.checked_add(portion(value, rest, whole)))
-}
-
 fn accrue(at: Int, period: Period<Int>, take pieces: List<EstimatedPiece>, runs: [Span]) -> Accrual
     fails EstimateTooLarge {
   proved require are_apart(runs), are_apart(spans_of(pieces))

@@ -507,16 +507,6 @@ pub spec fn is_rounding_of(spread: Totals, exact: Totals, step: Int) -> Bool {
     }
 }
 
-// Whether the total is a multiple of the step, is less than a step from the exact one, and doesn't
-// have the opposite sign.
-pub spec fn is_rounded_total(total: Int, exact: Int, step: Int) -> Bool {
-  step >= 1
-    and total % step == 0
-    and -step < total - exact < step
-    and (total <= 0 or exact > 0)
-    and (total >= 0 or exact < 0)
-}
-
 pub spec fn is_harmless(piece: EstimatedPiece, items: [Item<Int>], reach: Int) -> Bool {
   (every item in items { not overlaps(item.span, piece.span) })
     and (any item in items {

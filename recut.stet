@@ -4,13 +4,14 @@ pub module
 
 must only panic explicitly
 
-part totals, steps, averages, labels, calendar, laws
+part totals, steps, rounding, averages, labels, calendar, laws
 part accruals, gaps, bases, running_sums, estimates, terms
 part proofs/accruals
 part proofs/agreement
 part proofs/bases
 part proofs/calendar
 part proofs/elsewhere
+part proofs/rounding
 part proofs/running_sums
 part proofs/steps
 part proofs/totals

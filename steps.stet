@@ -54,25 +54,7 @@ fn in_steps(take spread: Totals, step: Int) -> Totals fails TooLarge {
   }
 }
 
-// Halves go up, even below 0. If they went away from 0, a period that took the running total from
-// -50 to 50 would get 200 with a step of 100.
-fn nearest_multiple(total: i128, step: Int) -> i128 {
-  proved require step >= 1, total.abs() < i128.max_value() / 2
-  claim result == stepped(total, step)
-
-  raised = total + step / 2
-  raised - raised.floor_mod(step)
-}
-
 // The claims are written in terms of these definitions.
-
-// The multiple of the step that's nearest to the total, with halves going up.
-pub spec fn stepped(total: Int, step: Int) -> Int {
-  claim if step >= 1 { result % step == 0 and -step < 2 * (result - total) <= step }
-
-  if step <= 1 { return total }
-  (2 * total + step).floor_div(2 * step) * step
-}
 
 pub spec fn differs_only_in_total(period: Period<Int>, other: Period<Int>) -> Bool {
   period.span == other.span

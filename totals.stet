@@ -190,33 +190,7 @@ fn amount_before(item: Item<Int>, position: Int, weighting: Weighting) -> Int {
   }
 }
 
-// Halves round away from 0, so that a refund cancels its bill in every period.
-fn portion(value: Int, part: i128, whole: i128) -> Int {
-  require 0 <= part <= whole, whole > 0
-  claim result == rounded(value, part, whole)
-
-  // An importer's release can tell that this doesn't panic only if the value has no sign.
-  magnitude = i128(value).abs().mul_div(part, whole, :half_up)
-    else panic("a portion is no more than the value")
-  nearest = if value < 0 { -magnitude } else { magnitude }
-  proof only_one_is_nearest(value, part, whole, nearest)
-
-  // Without this the proof takes a long search, which each importer would have to repeat.
-  proof rounding_is_close(value, part, whole)
-  Int(nearest)
-}
-
 // The claims are written in terms of these definitions.
-
-// value * part / whole, to the nearest whole number, with halves going away from 0.
-spec fn rounded(value: Int, part: Int, whole: Int) -> Int {
-  if whole <= 0 { return 0 }
-  if value >= 0 {
-    (2 * value * part + whole) / (2 * whole)
-  } else {
-    -((2 * -value * part + whole) / (2 * whole))
-  }
-}
 
 // How much a span of an item counts for.
 spec fn measure(item: Item<Int>, span: Span, weighting: Weighting) -> Int {

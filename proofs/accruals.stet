@@ -123,18 +123,6 @@ proof fn next_piece_is_cut(
   prove (pieces + [next])[pieces.size] == next
 }
 
-proof fn rounding_skips_wholes(value: Int, times: Int, rest: Int, whole: Int) {
-  require times >= 0, 0 <= rest < whole
-
-  spec fraction = rounded(value, rest, whole)
-  claim rounded(value, times * whole + rest, whole) == value * times + fraction
-  claim if value >= 0 {
-    value * times >= 0 and fraction >= 0
-  } else {
-    value * times <= 0 and fraction <= 0
-  }
-}
-
 spec fn are_gaps_of(gaps: [Span], runs: [Span], span: Span) -> Bool {
   are_apart(gaps) and every position: Int {
     covers(gaps, position) == (span.has(position) and not covers(runs, position))

@@ -18,12 +18,6 @@ proof fn running_totals_are_exact(
   }
 }
 
-proof fn stepped_difference_is_close(start: Int, end: Int, step: Int) {
-  require step >= 1
-
-  claim is_rounded_total(stepped(end, step) - stepped(start, step), end - start, step)
-}
-
 proof fn only_totals_can_differ(
   first: Period<Int>,
   second: Period<Int>,

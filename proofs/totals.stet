@@ -26,13 +26,6 @@ proof fn pieces_add_up(
   }
 }
 
-proof fn only_one_is_nearest(value: Int, part: Int, whole: Int, nearest: Int) {
-  require part >= 0, whole > 0
-  require if value >= 0 { -whole < 2 * (nearest * whole - value * part) <= whole }
-  require if value < 0 { -whole <= 2 * (nearest * whole - value * part) < whole }
-  claim nearest == rounded(value, part, whole)
-}
-
 proof fn neighbors_add_up(
   periods: [Period<Int>],
   items: [Item<Int>],
@@ -105,15 +98,4 @@ proof fn neighbors_add_up_for_item(
     last = periods[to - 1]
     item_has_its_share(last.pieces, items, items.size, last.span, weighting, index)
   }
-}
-
-proof fn rounding_is_close(value: Int, part: Int, whole: Int) {
-  require 0 <= part <= whole, whole > 0
-
-  spec nearest = rounded(value, part, whole)
-  claim if value >= 0 { -whole < 2 * (nearest * whole - value * part) <= whole }
-  claim if value < 0 { -whole <= 2 * (nearest * whole - value * part) < whole }
-  claim if part == 0 { nearest == 0 }
-  claim if part == whole { nearest == value }
-  claim min(value, 0) <= nearest <= max(value, 0)
 }

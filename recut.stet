@@ -19,12 +19,14 @@ part proofs/totals
 import math
 import time
 import ./cutting {
-  Slot, can_cut, check_cuts, check_weights, full_count_leaves_no_gap, is_at_fault, is_cut_of,
-  is_first_missing, is_in_periods, is_period_of, is_piece_of, is_rising, keeps_values,
-  measure_coverage, neighbors_are_unknown, overlapping, pieces_are_as_deep, slots, span_of_periods,
-  weighs_periods, weight_covered,
+  Slot, can_cut, check_cuts, check_weights, is_at_fault, is_cut_of, is_first_missing, is_in_periods,
+  is_period_of, is_piece_of, is_rising, keeps_values, measure_coverage, neighbors_are_unknown,
+  overlapping, pieces_are_as_deep, slots, span_of_periods, weighs_periods, weight_covered,
 }
-import ./spans { Merged, are_apart, covers, depth, gaps_in, merged, overlaps }
+import ./spans {
+  Merged, are_apart, are_gaps_of, covers, depth, full_count_leaves_no_gap, gaps_in, merged,
+  move_forward, overlaps, same_positions_make_same_runs,
+}
 import ./weighting as weightings { weight_is_by_position, weights_add_up }
 
 pub type Span = spans.Span

@@ -1,5 +1,7 @@
 // Spans of whole-number positions, such as days, seconds or meters.
 
+part proofs/spans
+
 // The positions from start up to, but not including, end.
 pub data Span { start: Int, end: Int }
 
@@ -124,5 +126,19 @@ pub spec fn overlaps(a: Span, b: Span) -> Bool { max(a.start, b.start) < min(a.e
 pub spec fn are_apart(runs: [Span]) -> Bool {
   every i, run in runs {
     run.start < run.end and every j in 0..i { runs[j].end < run.start }
+  }
+}
+
+pub spec fn are_gaps_of(gaps: [Span], runs: [Span], span: Span) -> Bool {
+  are_apart(gaps) and every position: Int {
+    covers(gaps, position) == (span.has(position) and not covers(runs, position))
+  }
+}
+
+// No span is empty, and neither their starts nor their ends ever fall.
+pub spec fn move_forward(spans: [Span]) -> Bool {
+  every i, span in spans {
+    span.start < span.end
+      and every j in 0..i { spans[j].start <= span.start and spans[j].end <= span.end }
   }
 }

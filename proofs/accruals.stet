@@ -123,27 +123,6 @@ proof fn next_piece_is_cut(
   prove (pieces + [next])[pieces.size] == next
 }
 
-spec fn are_gaps_of(gaps: [Span], runs: [Span], span: Span) -> Bool {
-  are_apart(gaps) and every position: Int {
-    covers(gaps, position) == (span.has(position) and not covers(runs, position))
-  }
-}
-
-proof fn same_positions_make_same_runs(a: [Span], b: [Span]) {
-  require are_apart(a), are_apart(b)
-
-  claim if every position: Int { covers(a, position) == covers(b, position) } { a == b }
-
-  if every position: Int { covers(a, position) == covers(b, position) } {
-    if a.last() is some(last) { prove covers(a, last.end - 1) and covers(b, last.end - 1) }
-    if b.last() is some(last) { prove covers(b, last.end - 1) and covers(a, last.end - 1) }
-    if a.last() is some(x) and b.last() is some(y) {
-      prove not covers(a, x.start - 1) and not covers(b, y.start - 1)
-      same_positions_make_same_runs(a[..a.size - 1], b[..b.size - 1])
-    }
-  }
-}
-
 // Whether the spans hold the periods' positions that are within reach, each from the start of its
 // gap.
 spec fn are_reached(reached: [Span], periods: Span, terms: Terms) -> Bool {

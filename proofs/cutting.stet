@@ -67,16 +67,6 @@ pub proof fn neighbors_are_unknown<Value: Owned>(
   }
 }
 
-pub proof fn full_count_leaves_no_gap(parts: [Span], start: Int, end: Int) {
-  require start <= end
-  decreases end - start
-
-  claim (range_list(start, end).count(position => covers(parts, position)) == end - start)
-    == every position in start..end { covers(parts, position) }
-
-  if start < end { full_count_leaves_no_gap(parts, start, end - 1) }
-}
-
 // A position of a period is in as many of its pieces as it is items.
 pub proof fn pieces_are_as_deep<Value: Owned>(
   pieces: [Piece<Value>],

@@ -2,14 +2,6 @@
 
 part of recut
 
-// No span is empty, and neither their starts nor their ends ever fall.
-spec fn move_forward(spans: [Span]) -> Bool {
-  every i, span in spans {
-    span.start < span.end
-      and every j in 0..i { spans[j].start <= span.start and spans[j].end <= span.end }
-  }
-}
-
 spec fn never_falls(positions: [Int]) -> Bool {
   every i in 0..positions.size {
     every j in 0..i { positions[j] <= positions[i] }

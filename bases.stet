@@ -180,11 +180,3 @@ spec fn weighted_share(item: Item<Int>, start: Int, end: Int, weighting: Weighti
   if from >= to or weighting.exact_weight(Span(from, to)) == 0 { return 0 }
   exact_share(item, Span(from, to), weighting)
 }
-
-pub spec fn is_covered(position: Int, items: [Item<Int>]) -> Bool {
-  any item in items { item.span.start <= position < item.span.end }
-}
-
-pub spec fn is_overlapped(position: Int, items: [Item<Int>]) -> Bool {
-  items.count(item => item.span.start <= position < item.span.end) >= 2
-}

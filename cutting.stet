@@ -229,9 +229,24 @@ internal fn measure_coverage(parts: [Span], period: Span, weighting: Weighting) 
 // The claims are written in terms of these definitions.
 
 pub spec fn can_cut<Value: Owned>(items: [Item<Value>], boundaries: [Int]) -> Bool {
-  boundaries.size > 0
-    and is_rising(boundaries)
-    and every item in items { item.span.start < item.span.end }
+  boundaries.size > 0 and is_rising(boundaries) and none_is_empty(items)
+}
+
+pub spec fn none_is_empty<Value: Owned>(items: [Item<Value>]) -> Bool {
+  every item in items { item.span.start < item.span.end }
+}
+
+pub spec fn is_covered<Value: Owned>(position: Int, items: [Item<Value>]) -> Bool {
+  any item in items { item.span.start <= position < item.span.end }
+}
+
+pub spec fn is_overlapped<Value: Owned>(position: Int, items: [Item<Value>]) -> Bool {
+  count_over(position, items) >= 2
+}
+
+// How many of the items the position is in.
+pub spec fn count_over<Value: Owned>(position: Int, items: [Item<Value>]) -> Int {
+  items.count(item => item.span.start <= position < item.span.end)
 }
 
 // Whether what the error says of the input is true.

@@ -247,9 +247,8 @@ pub proof fn complete_means_no_gap<Value: Owned>(
 ) {
   require period.span.start < period.span.end, is_period_of(period, items, period.span, weighting)
 
-  claim period.coverage.is_complete() == every position in period.span.start..period.span.end {
-    any item in items { item.span.start <= position < item.span.end }
-  }
+  claim period.coverage.is_complete()
+    == every position in period.span.start..period.span.end { cutting.is_covered(position, items) }
 
   spec parts = period.pieces.map(piece => piece.span)
   full_count_leaves_no_gap(parts, period.span.start, period.span.end)
@@ -263,7 +262,7 @@ pub proof fn complete_means_no_gap<Value: Owned>(
   }
 
   prove every position in period.span.start..period.span.end {
-    covers(parts, position) == any item in items { item.span.start <= position < item.span.end }
+    covers(parts, position) == cutting.is_covered(position, items)
   }
 }
 
@@ -275,14 +274,12 @@ pub proof fn overlap_counts_shared_positions<Value: Owned>(
 ) {
   require is_period_of(period, items, period.span, weighting)
 
-  claim period.coverage.overlapped_length
-    == range_list(period.span.start, period.span.end).count(position => {
-      items.count(item => item.span.start <= position < item.span.end) >= 2
-    })
+  claim period.coverage.overlapped_length == range_list(period.span.start, period.span.end)
+    .count(position => cutting.is_overlapped(position, items))
 
   spec parts = period.pieces.map(piece => piece.span)
   prove every position in period.span.start..period.span.end {
-    depth(parts, position) == items.count(item => item.span.start <= position < item.span.end)
+    depth(parts, position) == count_over(position, items)
   } by {
     pieces_are_as_deep(period.pieces, items, items.size, period.span, weighting, position)
   }
@@ -522,12 +519,4 @@ pub spec fn adds_one_from(position: Int, items: [Item<Int>], more: [Item<Int>]) 
   more.size == items.size + 1
     and more[..items.size] == items
     and more[items.size].span.start >= position
-}
-
-// True of any lists that a program can hold. A lemma's have no limits, and an importer's release
-// doesn't infer these as our own does.
-pub spec fn can_be_passed<Value: Owned>(items: [Item<Value>], boundaries: [Int]) -> Bool {
-  items.size <= Size.max_items()
-    and boundaries.size <= Size.max_items()
-    and every boundary in boundaries { fits(boundary) }
 }

@@ -5,7 +5,7 @@ part of recut
 
 // Returns how much of the items' values falls in each span.
 fn totals_in(items: [Item<Int>], spans: [Span], weighting: Weighting) -> List<i128> {
-  proved require move_forward(spans), every item in items { item.span.start < item.span.end }
+  proved require move_forward(spans), none_is_empty(items)
   claim result.size == spans.size
   claim every at, sum in result {
     sum == total_in(items, spans[at], weighting) and is_sum_of(sum, 2 * items.size)
@@ -18,7 +18,7 @@ fn totals_in(items: [Item<Int>], spans: [Span], weighting: Weighting) -> List<i1
 
 // Returns how much of the items' values falls before each position. The positions are in order.
 fn totals_before(items: [Item<Int>], positions: [Int], weighting: Weighting) -> List<i128> {
-  proved require never_falls(positions), every item in items { item.span.start < item.span.end }
+  proved require never_falls(positions), none_is_empty(items)
   claim result.size == positions.size
   claim every at, sum in result {
     sum == total_before(items, positions[at], weighting) and is_sum_of(sum, items.size)

@@ -147,7 +147,7 @@ fn span_to_weigh_for_totals(items: [Item<Int>], boundaries: [Int]) -> Span {
 fn period_with_total(slot: Slot, items: [Item<Int>], weighting: Weighting) -> Period<Int>? {
   proved require slot.items == overlapping(items, items.size, slot.span)
   proved require slot.span.start < slot.span.end
-  proved require every item in items { item.span.start < item.span.end }
+  proved require none_is_empty(items)
   claim (result is not none) == fits(total_in(items, slot.span, weighting))
   claim if result is some(period) { is_period_of(period, items, slot.span, weighting) }
   claim if result is some(period) { has_right_total(period, items, weighting) }
@@ -302,8 +302,6 @@ pub spec fn is_first_missing_for_totals(
       }
     }
 }
-
-spec fn fits(total: Int) -> Bool { Int.min_value() <= total <= Int.max_value() }
 
 // Whether `before`, `after` and each period's total fit in an Int, once they're rounded.
 pub spec fn steps_fit(

@@ -223,7 +223,7 @@ proof fn bases_are_covered(
   terms: Terms,
 ) {
   require terms.look_back >= 1, bases.size == basis_spans.size
-  require every item in terms.items { item.span.start < item.span.end }
+  require none_is_empty(terms.items)
   require are_reached(reached, periods, terms), are_basis_spans_of(basis_spans, reached, terms)
   require every at, span in basis_spans {
     bases[at].exact() == exact_basis(span.start, span.end, terms.items, terms.weighting)
@@ -241,7 +241,7 @@ proof fn bases_are_covered(
 // The basis of a position within reach ends with a covered position, so nothing is divided by 0.
 proof fn basis_is_covered(position: Int, terms: Terms) {
   require terms.is_reached(position), terms.look_back >= 1
-  require every item in terms.items { item.span.start < item.span.end }
+  require none_is_empty(terms.items)
 
   spec basis = terms.basis_at(position)
   claim Int.min_value() <= basis.start < basis.end <= position
@@ -362,7 +362,7 @@ proof fn position_fits(position: Int, pieces: [EstimatedPiece], span: Span, term
   require span.start <= position < span.end,
     terms.is_estimated(position),
     are_pieces_of(pieces, span, terms)
-  require terms.look_back >= 1, every item in terms.items { item.span.start < item.span.end }
+  require terms.look_back >= 1, none_is_empty(terms.items)
 
   spec basis = terms.basis_at(position)
   claim fits(basis.total) and fits(basis.estimate_up_to(position + 1, terms.weighting))
@@ -376,7 +376,7 @@ proof fn position_fits(position: Int, pieces: [EstimatedPiece], span: Span, term
 
 proof fn piece_is_harmless(at: Int, pieces: [EstimatedPiece], span: Span, terms: Terms) {
   require 0 <= at < pieces.size, are_pieces_of(pieces, span, terms)
-  require terms.look_back >= 1, every item in terms.items { item.span.start < item.span.end }
+  require terms.look_back >= 1, none_is_empty(terms.items)
 
   claim is_harmless(pieces[at], terms.items, terms.reach)
 

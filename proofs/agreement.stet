@@ -85,7 +85,7 @@ proof fn same_items_overlap(items: [Item<Int>], more: [Item<Int>], count: Int, s
 
 proof fn position_ignores_later_item(position: Int, end: Int, terms: Terms, more: [Item<Int>]) {
   require position < end, adds_one_from(end, terms.items, more), terms.look_back >= 1
-  require every item in more { item.span.start < item.span.end }
+  require none_is_empty(more)
 
   claim agree_at(position, terms, Terms { ..terms, items: more })
 

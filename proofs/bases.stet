@@ -4,7 +4,7 @@ part of recut
 
 spec fn are_runs_of(runs: [Span], items: [Item<Int>]) -> Bool {
   are_apart(runs)
-    and (every item in items { item.span.start < item.span.end })
+    and none_is_empty(items)
     and every position: Int { covers(runs, position) == is_covered(position, items) }
 }
 
@@ -73,7 +73,7 @@ spec fn weightless_among(items: [Item<Int>], weighting: Weighting) -> [Item<Int>
 }
 
 proof fn weightless_items_are_left_out(items: [Item<Int>], span: Span, weighting: Weighting) {
-  require span.start < span.end, every item in items { item.span.start < item.span.end }
+  require span.start < span.end, none_is_empty(items)
 
   claim items.sum(item => weighted_share(item, span.start, span.end, weighting))
     == total_in(items, span, weighting)

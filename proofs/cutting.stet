@@ -82,8 +82,7 @@ pub proof fn pieces_are_as_deep<Value: Owned>(
     piece.item == overlapping(items, count, span)[at] and is_piece_of(piece, items, span, weighting)
   }
 
-  claim depth(pieces.map(piece => piece.span), position)
-    == items[..count].count(item => item.span.start <= position < item.span.end)
+  claim depth(pieces.map(piece => piece.span), position) == count_over(position, items[..count])
 
   if count > 0 {
     earlier = if overlaps(items[count - 1].span, span) { pieces[..pieces.size - 1] } else { pieces }

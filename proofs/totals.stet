@@ -11,7 +11,7 @@ proof fn pieces_add_up(
   weighting: Weighting,
 ) {
   require 0 <= count <= items.size, span.start < span.end
-  require every item in items { item.span.start < item.span.end }
+  require none_is_empty(items)
   require pieces.size == overlapping(items, count, span).size
   require every at, piece in pieces {
     piece.item == overlapping(items, count, span)[at]

@@ -386,7 +386,7 @@ pub proof fn later_item_changes_nothing(
       position_ignores_later_item(position, span.end, terms, more)
     }
 
-    accruals_agree(first.periods[at], second.periods[at], span, terms, other)
+    period_accruals_agree(first.periods[at], second.periods[at], span, terms, other)
   }
 }
 
@@ -412,7 +412,7 @@ pub proof fn elsewhere_changes_no_stepped_total(
     identical(totals(items, boundaries, filled, step), answer)
   }
 
-  totals_agree(items, boundaries, bare, filled, step)
+  totals_ignore_elsewhere(items, boundaries, bare, filled, step)
 }
 
 // The same holds for `averages` and `labels`, so use this law for those. What it says of `totals`
@@ -456,8 +456,8 @@ pub proof fn elsewhere_changes_no_answer(
   prove keeps_weights(filled, bare)
 
   elsewhere_changes_no_stepped_total(amounts, boundaries, 1, stretches, elsewhere, bare, filled)
-  averages_agree(readings, boundaries, bare, filled)
-  labels_agree(names, boundaries, bare, filled)
+  averages_ignore_elsewhere(readings, boundaries, bare, filled)
+  labels_ignore_elsewhere(names, boundaries, bare, filled)
 }
 
 // As with the other calls, if `accruals` succeeds with a weighting that has no `elsewhere`, it
@@ -484,7 +484,7 @@ pub proof fn elsewhere_changes_no_accrual(
   // The call reads only weights that `bare` has, and `filled` has the same ones.
   prove keeps_weights(filled, bare)
 
-  accruals_agree_elsewhere(items, boundaries, look_back, reach, bare, filled)
+  accruals_ignore_elsewhere(items, boundaries, look_back, reach, bare, filled)
 }
 
 // The claims are written in terms of these definitions.

@@ -11,6 +11,7 @@ part proofs/agreement
 part proofs/bases
 part proofs/calendar
 part proofs/elsewhere
+part proofs/later_item
 part proofs/rounding
 part proofs/running_sums
 part proofs/steps

@@ -1,4 +1,5 @@
-// Lemmas about two weightings that agree wherever a call needs them.
+// Lemmas for the laws that `elsewhere` changes no answer. They compare a call that has just the
+// weights in `bare` with one that has those in `filled`.
 
 part of recut
 
@@ -11,60 +12,7 @@ spec fn keeps_weights(filled: Weighting, bare: Weighting) -> Bool {
   }
 }
 
-spec fn agree_on(span: Span, a: Weighting, b: Weighting) -> Bool {
-  every position in span.start..span.end { a.weight_at(position) == b.weight_at(position) }
-}
-
-proof fn weights_agree(start: Int, end: Int, a: Weighting, b: Weighting) {
-  require fits(start), fits(end), agree_on(Span(start, end), a, b)
-  decreases end - start
-
-  claim a.exact_weight(Span(start, end)) == b.exact_weight(Span(start, end))
-
-  if start < end { weights_agree(start, end - 1, a, b) }
-}
-
-// Two periods of the same span have the same coverage and pieces, apart from their values.
-proof fn cuts_agree<Value: Owned>(
-  first: Period<Value>,
-  second: Period<Value>,
-  items: [Item<Value>],
-  a: Weighting,
-  b: Weighting,
-) {
-  require is_period_of(first, items, first.span, a), is_period_of(second, items, first.span, b)
-  require agree_on(first.span, a, b)
-
-  claim first.coverage == second.coverage and first.pieces.size == second.pieces.size
-  claim every at, piece in first.pieces {
-    other = second.pieces[at]
-    piece.item == other.item and piece.span == other.span and piece.weight == other.weight
-  }
-
-  prove every piece in first.pieces {
-    a.exact_weight(piece.span) == b.exact_weight(piece.span)
-  } by {
-    weights_agree(piece.span.start, piece.span.end, a, b)
-  }
-
-  spec parts = first.pieces.map(piece => piece.span)
-  prove parts == second.pieces.map(piece => piece.span)
-  weights_agree(first.span.start, first.span.end, a, b)
-}
-
-// An item's weights only matter at a position that's strictly inside it.
-proof fn amounts_agree(item: Item<Int>, position: Int, a: Weighting, b: Weighting) {
-  require if item.span.start < position < item.span.end { agree_on(item.span, a, b) }
-
-  claim rounded_before(item, position, a) == rounded_before(item, position, b)
-
-  if item.span.start < position < item.span.end {
-    weights_agree(item.span.start, item.span.end, a, b)
-    weights_agree(item.span.start, position, a, b)
-  }
-}
-
-proof fn running_totals_agree(
+proof fn running_totals_ignore_elsewhere(
   items: [Item<Int>],
   boundaries: [Int],
   bare: Weighting,
@@ -91,47 +39,30 @@ proof fn running_totals_agree(
   }
 }
 
-proof fn period_totals_agree(
-  first: Period<Int>,
-  second: Period<Int>,
+proof fn records_ignore_elsewhere(
+  first: Totals,
+  second: Totals,
   items: [Item<Int>],
-  a: Weighting,
-  b: Weighting,
-  step: Int,
+  boundaries: [Int],
+  bare: Weighting,
+  filled: Weighting,
 ) {
-  require is_period_of(first, items, first.span, a), is_period_of(second, items, first.span, b)
-  require has_stepped_total(first, items, a, step), has_stepped_total(second, items, b, step)
-  require agree_on(first.span, a, b)
-  require every item in items {
-    rounded_before(item, first.span.start, a) == rounded_before(item, first.span.start, b)
-      and rounded_before(item, first.span.end, a) == rounded_before(item, first.span.end, b)
-  }
+  require can_be_passed(items, boundaries),
+    keeps_weights(filled, bare),
+    weighs_totals(bare, items, boundaries)
+  require can_cut(items, boundaries)
+  require are_totals_of(first, items, boundaries, bare),
+    are_totals_of(second, items, boundaries, filled)
 
   claim identical(first, second)
 
-  cuts_agree(first, second, items, a, b)
+  running_totals_ignore_elsewhere(items, boundaries, bare, filled)
+  prove every at in 0..first.periods.size { identical(first.periods[at], second.periods[at]) } by {
+    period_totals_agree(first.periods[at], second.periods[at], items, bare, filled, 1)
+  }
 }
 
-// The rules for choosing a label leave no choice.
-proof fn winners_agree<Label: Owned + Key>(
-  first: Label,
-  second: Label,
-  pieces: [Piece<Label>],
-  period: Span,
-  a: Weighting,
-  b: Weighting,
-) {
-  require agree_on(period, a, b)
-  require covers_most(first, pieces, period, a), wins_ties(first, pieces, period, a)
-  require covers_most(second, pieces, period, b), wins_ties(second, pieces, period, b)
-
-  claim first == second
-
-  prove weight_with(first, pieces, period, a) == weight_with(first, pieces, period, b)
-  prove weight_with(second, pieces, period, a) == weight_with(second, pieces, period, b)
-}
-
-proof fn totals_agree(
+proof fn totals_ignore_elsewhere(
   items: [Item<Int>],
   boundaries: [Int],
   bare: Weighting,
@@ -145,7 +76,7 @@ proof fn totals_agree(
   }
 
   if totals(items, boundaries, bare, step) returns answer {
-    running_totals_agree(items, boundaries, bare, filled)
+    running_totals_ignore_elsewhere(items, boundaries, bare, filled)
     prove totals_fit(items, boundaries, filled) and steps_fit(items, boundaries, filled, step)
     if totals(items, boundaries, filled, step) returns other {
       prove every at in 0..answer.periods.size {
@@ -157,7 +88,12 @@ proof fn totals_agree(
   }
 }
 
-proof fn averages_agree(items: [Item<F64>], boundaries: [Int], bare: Weighting, filled: Weighting) {
+proof fn averages_ignore_elsewhere(
+  items: [Item<F64>],
+  boundaries: [Int],
+  bare: Weighting,
+  filled: Weighting,
+) {
   require can_be_passed(items, boundaries), keeps_weights(filled, bare)
 
   claim if averages(items, boundaries, bare) returns _ {
@@ -179,7 +115,12 @@ proof fn averages_agree(items: [Item<F64>], boundaries: [Int], bare: Weighting, 
   }
 }
 
-proof fn labels_agree(items: [Item<Text>], boundaries: [Int], bare: Weighting, filled: Weighting) {
+proof fn labels_ignore_elsewhere(
+  items: [Item<Text>],
+  boundaries: [Int],
+  bare: Weighting,
+  filled: Weighting,
+) {
   require can_be_passed(items, boundaries), keeps_weights(filled, bare)
 
   claim if labels(items, boundaries, bare) returns answer {
@@ -194,6 +135,110 @@ proof fn labels_agree(items: [Item<Text>], boundaries: [Int], bare: Weighting, f
         if answer[at].value is some(first) and other[at].value is some(second) {
           winners_agree(first, second, answer[at].pieces, answer[at].span, bare, filled)
         }
+      }
+    }
+  }
+}
+
+proof fn position_ignores_elsewhere(
+  position: Int,
+  boundaries: [Int],
+  terms: Terms,
+  filled: Weighting,
+) {
+  require can_be_passed(terms.items, boundaries),
+    can_cut(terms.items, boundaries),
+    terms.look_back >= 1
+  require is_in_periods(position, boundaries),
+    terms.has_weights(boundaries),
+    keeps_weights(filled, terms.weighting)
+
+  claim agree_at(position, terms, Terms { ..terms, weighting: filled })
+
+  if terms.is_reached(position) {
+    spec basis = terms.basis_at(position)
+    spec ends = [basis.start, basis.end]
+    prove every each: Int {
+      if terms.rests_on(position, each) { terms.needs_weight(each, boundaries) }
+    }
+
+    running_totals_ignore_elsewhere(terms.items, ends, terms.weighting, filled)
+    prove every each in basis.start..position + 1 {
+      terms.rests_on(position, each) and filled.weight_at(each) == terms.weighting.weight_at(each)
+    }
+
+    prove every item in terms.items {
+      weighted_share(item, basis.start, basis.end, filled)
+        == weighted_share(item, basis.start, basis.end, terms.weighting)
+    } by {
+      weights_agree(
+        max(item.span.start, basis.start),
+        min(item.span.end, basis.end),
+        terms.weighting,
+        filled,
+      )
+    }
+
+    prove exact_basis(basis.start, basis.end, terms.items, filled) == basis
+  }
+}
+
+proof fn needs_ignore_elsewhere(boundaries: [Int], terms: Terms, filled: Weighting) {
+  require can_be_passed(terms.items, boundaries), can_cut(terms.items, boundaries)
+  require terms.has_weights(boundaries), keeps_weights(filled, terms.weighting)
+
+  spec other = Terms { ..terms, weighting: filled }
+  claim other.has_weights(boundaries) and weighs_totals(terms.weighting, terms.items, boundaries)
+}
+
+proof fn accruals_ignore_elsewhere(
+  items: [Item<Int>],
+  boundaries: [Int],
+  look_back: Int,
+  reach: Int,
+  bare: Weighting,
+  filled: Weighting,
+) {
+  require can_be_passed(items, boundaries),
+    fits(look_back),
+    fits(reach),
+    keeps_weights(filled, bare)
+
+  claim if accruals(items, boundaries, look_back, reach, bare) returns answer {
+    identical(accruals(items, boundaries, look_back, reach, filled), answer)
+  }
+
+  if accruals(items, boundaries, look_back, reach, bare) returns answer {
+    spec a = Terms { items, look_back, reach, weighting: bare }
+    spec b = Terms { ..a, weighting: filled }
+    needs_ignore_elsewhere(boundaries, a, filled)
+    running_totals_ignore_elsewhere(items, boundaries, bare, filled)
+    prove every position: Int {
+      if is_in_periods(position, boundaries) { agree_at(position, a, b) }
+    } by {
+      position_ignores_elsewhere(position, boundaries, a, filled)
+    }
+
+    prove every at in 0..boundaries.size - 1 {
+      span = Span(boundaries[at], boundaries[at + 1])
+      a.estimate_in(span) == b.estimate_in(span) and a.accounts_for(span) == b.accounts_for(span)
+    } by {
+      estimates_agree(Span(boundaries[at], boundaries[at + 1]), a, b)
+    }
+
+    prove b.estimates_fit(boundaries)
+    if accruals(items, boundaries, look_back, reach, filled) returns other {
+      records_ignore_elsewhere(answer.recorded, other.recorded, items, boundaries, bare, filled)
+      prove every at in 0..answer.periods.size {
+        identical(answer.periods[at], other.periods[at])
+      } by {
+        period_accruals_agree(
+          answer.periods[at],
+          other.periods[at],
+          Span(boundaries[at], boundaries[at + 1]),
+          a,
+          b,
+        )
       }
     }
   }

@@ -39,6 +39,7 @@ proof fn running_totals_ignore_elsewhere(
   }
 }
 
+// This serves for the result of `totals`, and for the recorded part of `accruals`.
 proof fn records_ignore_elsewhere(
   first: Totals,
   second: Totals,
@@ -46,19 +47,20 @@ proof fn records_ignore_elsewhere(
   boundaries: [Int],
   bare: Weighting,
   filled: Weighting,
+  step: Int,
 ) {
   require can_be_passed(items, boundaries),
     keeps_weights(filled, bare),
     weighs_totals(bare, items, boundaries)
   require can_cut(items, boundaries)
-  require are_totals_of(first, items, boundaries, bare),
-    are_totals_of(second, items, boundaries, filled)
+  require are_stepped_totals_of(first, items, boundaries, bare, step),
+    are_stepped_totals_of(second, items, boundaries, filled, step)
 
   claim identical(first, second)
 
   running_totals_ignore_elsewhere(items, boundaries, bare, filled)
   prove every at in 0..first.periods.size { identical(first.periods[at], second.periods[at]) } by {
-    period_totals_agree(first.periods[at], second.periods[at], items, bare, filled, 1)
+    period_totals_agree(first.periods[at], second.periods[at], items, bare, filled, step)
   }
 }
 
@@ -79,11 +81,7 @@ proof fn totals_ignore_elsewhere(
     running_totals_ignore_elsewhere(items, boundaries, bare, filled)
     prove totals_fit(items, boundaries, filled) and steps_fit(items, boundaries, filled, step)
     if totals(items, boundaries, filled, step) returns other {
-      prove every at in 0..answer.periods.size {
-        identical(answer.periods[at], other.periods[at])
-      } by {
-        period_totals_agree(answer.periods[at], other.periods[at], items, bare, filled, step)
-      }
+      records_ignore_elsewhere(answer, other, items, boundaries, bare, filled, step)
     }
   }
 }
@@ -228,7 +226,7 @@ proof fn accruals_ignore_elsewhere(
 
     prove b.estimates_fit(boundaries)
     if accruals(items, boundaries, look_back, reach, filled) returns other {
-      records_ignore_elsewhere(answer.recorded, other.recorded, items, boundaries, bare, filled)
+      records_ignore_elsewhere(answer.recorded, other.recorded, items, boundaries, bare, filled, 1)
       prove every at in 0..answer.periods.size {
         identical(answer.periods[at], other.periods[at])
       } by {

@@ -202,10 +202,14 @@ test "tiny values with long spans keep their last digits" {
 // The huge values add up to more digits than a float has, and a smaller one cancels all but the
 // last.
 test "no digit is lost between the sums of huge values and of the rest" {
-  step = huge * F64.epsilon()
-  items = [item(0, 1 << 60, huge), item(0, 1, huge + step), item(0, (1 << 61) + 2, -huge / 2.0)]
+  last_digit = huge * F64.epsilon()
+  items = [
+    item(0, 1 << 60, huge),
+    item(0, 1, huge + last_digit),
+    item(0, (1 << 61) + 2, -huge / 2.0),
+  ]
 
-  expect means(items, [0, 1 << 62]) == [step / F64(3 << 60)]
+  expect means(items, [0, 1 << 62]) == [last_digit / F64(3 << 60)]
 }
 
 test "huge values are canceled exactly by their halves over twice the length" (seed: u64) {

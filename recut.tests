@@ -130,8 +130,8 @@ test "a bill that's entered twice counts twice, and shows as an overlap" {
 
 test "an overlap is the same in all three calls, whatever the values and weights" {
   spans = [Span(-5, 10), Span(5, 20), Span(8, 12), Span(20, 25)]
-  step = each(0, 1)  // With 0, all the items have the same value.
-  items = List.filled_by(4, at => Item { span: spans[at], value: at * step })
+  spacing = each(0, 1)  // With 0, all the items have the same value.
+  items = List.filled_by(4, at => Item { span: spans[at], value: at * spacing })
   weighting = if each(false, true) { Weighting([], elsewhere: 0) } else { Weighting.even() }
   for coverages in coverages_by_call(items, [0, 30], weighting) {
     expect coverages.map(each => (each.covered_length, each.overlapped_length)) == [(25, 7)]

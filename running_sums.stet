@@ -25,21 +25,22 @@ fn totals_before(items: [Item<Int>], positions: [Int], weighting: Weighting) -> 
   }
 
   // What falls between each position and the one before it.
-  var steps = List.filled(positions.size, i128(0))
+  var increments = List.filled(positions.size, i128(0))
   for index, item in items {
-    invariant steps.size == positions.size and every at, step in steps {
-      step == step_at(at, items[..index], positions, weighting) and is_sum_of(step, 2 * index)
+    invariant increments.size == positions.size and every at, increment in increments {
+      increment == increment_at(at, items[..index], positions, weighting)
+        and is_sum_of(increment, 2 * index)
     }
 
-    add_to_steps(edit steps, item, positions, weighting)
+    add_to_increments(edit increments, item, positions, weighting)
   }
 
   var sums = List<i128>(), sum: i128 = 0
-  for at, step in steps {
+  for at, increment in increments {
     invariant sum == if at == 0 { 0 } else { total_before(items, positions[at - 1], weighting) }
 
     proof running_total_is_bounded(items, positions[at], weighting)
-    sum += step
+    sum += increment
     sums.push(sum)
   }
 
@@ -47,14 +48,19 @@ fn totals_before(items: [Item<Int>], positions: [Int], weighting: Weighting) -> 
 }
 
 // Visits just the positions inside the item, and the first one after it.
-fn add_to_steps(edit steps: List<i128>, item: Item<Int>, positions: [Int], weighting: Weighting) {
-  proved require steps.size == positions.size, never_falls(positions)
+fn add_to_increments(
+  edit increments: List<i128>,
+  item: Item<Int>,
+  positions: [Int],
+  weighting: Weighting,
+) {
+  proved require increments.size == positions.size, never_falls(positions)
   proved require item.span.start < item.span.end
-  proved require every step in steps { is_sum_of(step, 2 * Size.max_items()) }
-  claim steps.size == positions.size
-  claim every at, step in steps {
-    step == (old steps)[at] + item_step_at(at, item, positions, weighting)
-      and is_sum_of(step - (old steps)[at], 2)
+  proved require every increment in increments { is_sum_of(increment, 2 * Size.max_items()) }
+  claim increments.size == positions.size
+  claim every at, increment in increments {
+    increment == (old increments)[at] + item_increment_at(at, item, positions, weighting)
+      and is_sum_of(increment - (old increments)[at], 2)
   }
 
   var added = 0
@@ -62,12 +68,13 @@ fn add_to_steps(edit steps: List<i128>, item: Item<Int>, positions: [Int], weigh
   for at in first..positions.size {
     invariant added == if at == 0 { 0 } else { rounded_before(item, positions[at - 1], weighting) }
     invariant every done in 0..at {
-      steps[done] == (old steps)[done] + item_step_at(done, item, positions, weighting)
-        and is_sum_of(steps[done] - (old steps)[done], 2)
+      increments[done]
+          == (old increments)[done] + item_increment_at(done, item, positions, weighting)
+        and is_sum_of(increments[done] - (old increments)[done], 2)
     }
 
     amount = amount_before(item, positions[at], weighting)
-    steps[at] += i128(amount) - added
+    increments[at] += i128(amount) - added
     added = amount
     if positions[at] >= item.span.end { break }
   }

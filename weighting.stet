@@ -27,11 +27,11 @@ WeightingError is Shown {
 
 type Weight = Int where it >= 0
 
-// The weight of each position from start to the next step's start. weight_before is the weight of
-// all earlier positions. It always fits: there are under 2^64 of them, each weighing under 2^63.
-type Step { start: Int, weight: Weight, weight_before: i128 }
+// The weight of each position from start to the next segment's start. weight_before is the weight
+// of all earlier positions. It always fits: there are under 2^64 of them, each weighing under 2^63.
+type Segment { start: Int, weight: Weight, weight_before: i128 }
 
-fn Step.weight_up_to(self, position: Int) -> i128 {
+fn Segment.weight_up_to(self, position: Int) -> i128 {
   proved require @start <= position and is_possible(@weight_before, @start)
   claim result == extended(self, position) and is_possible(result, position)
 
@@ -39,9 +39,9 @@ fn Step.weight_up_to(self, position: Int) -> i128 {
   @weight_before + Span(@start, position).length() * @weight
 }
 
-// `given` holds the positions that have a weight. The steps count all others as 0.
-pub type Weighting { steps: List<Step>, given: List<Span> }
-  claim are_chained(@steps)
+// `given` holds the positions that have a weight. The segments count all others as 0.
+pub type Weighting { segments: List<Segment>, given: List<Span> }
+  claim are_chained(@segments)
   claim are_apart(@given)
 
 // Gives every position a weight of 1, so that a span weighs its length.
@@ -123,7 +123,7 @@ fn Weighting.flat(weight: Weight) -> Weighting {
   claim every position in Int.min_value()..Int.max_value() { result.has_weight(position) }
 
   Weighting {
-    steps: [Step { start: Int.min_value(), weight, weight_before: 0 }],
+    segments: [Segment { start: Int.min_value(), weight, weight_before: 0 }],
     given: [Span(Int.min_value(), Int.max_value())],
   }
 }
@@ -134,7 +134,7 @@ fn Weighting.limit_to(edit self, stretches: [Stretch]) {
   @given = merged(stretches.map(each => each.span)).runs
 }
 
-fn Weighting.last_start(self) -> Int { @steps[@steps.size - 1].start }
+fn Weighting.last_start(self) -> Int { @segments[@segments.size - 1].start }
 
 // Sets the weight of every position from start on.
 fn Weighting.change_at(edit self, start: Int, weight: Weight) {
@@ -144,7 +144,11 @@ fn Weighting.change_at(edit self, start: Int, weight: Weight) {
     @weight_at(position) == if position >= start { weight } else { (old self).weight_at(position) }
   }
 
-  @steps.push(Step { start, weight, weight_before: @steps[@steps.size - 1].weight_up_to(start) })
+  @segments.push(Segment {
+    start,
+    weight,
+    weight_before: @segments[@segments.size - 1].weight_up_to(start),
+  })
 }
 
 // Returns the lowest position in the span that has no weight.
@@ -163,13 +167,13 @@ internal fn Weighting.weight_of_runs(self, runs: [Span]) -> i128 {
 
   var total: i128 = 0
   for at, run in runs {
-    invariant total == 0 or (at > 0 and 0 <= total <= running_weight(@steps, runs[at - 1].end))
+    invariant total == 0 or (at > 0 and 0 <= total <= running_weight(@segments, runs[at - 1].end))
 
-    proof running_weight_rises(@steps, run.start, run.end)
+    proof running_weight_rises(@segments, run.start, run.end)
     prove if at > 0 {
-      running_weight(@steps, runs[at - 1].end) <= running_weight(@steps, run.start)
+      running_weight(@segments, runs[at - 1].end) <= running_weight(@segments, run.start)
     } by {
-      running_weight_rises(@steps, runs[at - 1].end, run.start)
+      running_weight_rises(@segments, runs[at - 1].end, run.start)
     }
 
     total += @weight_of(run)
@@ -186,11 +190,11 @@ pub fn Weighting.weight_of(self, span: Span) -> i128 {
 }
 
 fn Weighting.weight_up_to(self, position: Int) -> i128 {
-  claim result == running_weight(@steps, position) and is_possible(result, position)
+  claim result == running_weight(@segments, position) and is_possible(result, position)
 
-  at = @steps.partition_point(step => step.start <= position) - 1
-  proof found_by_step(@steps, at, position)
-  @steps[at].weight_up_to(position)
+  at = @segments.partition_point(segment => segment.start <= position) - 1
+  proof found_by_segment(@segments, at, position)
+  @segments[at].weight_up_to(position)
 }
 
 // No weight is negative, no stretch is empty, and no two stretches share a position.
@@ -227,26 +231,26 @@ spec fn has_given_weight(weight: Int, position: Int, stretches: [Stretch], elsew
 // What claims call the weight of a span.
 pub spec fn Weighting.exact_weight(self, span: Span) -> Int {
   if span.end <= span.start { return 0 }
-  running_weight(@steps, span.end) - running_weight(@steps, span.start)
+  running_weight(@segments, span.end) - running_weight(@segments, span.start)
 }
 
 // Whether the position was given a weight, even one of 0.
 pub spec fn Weighting.has_weight(self, position: Int) -> Bool { covers(@given, position) }
 
 pub spec fn Weighting.weight_at(self, position: Int) -> Int {
-  running_weight(@steps, position + 1) - running_weight(@steps, position)
+  running_weight(@segments, position + 1) - running_weight(@segments, position)
 }
 
-// The steps are in order from the smallest Int, and each carries on from the one before.
-spec fn are_chained(steps: [Step]) -> Bool {
-  steps.size > 0
-    and steps[0].start == Int.min_value()
-    and (every step in steps { is_possible(step.weight_before, step.start) })
-    and (every i in 0..steps.size {
-      every j in 0..i { steps[j].start <= steps[i].start }
+// The segments are in order from the smallest Int, and each carries on from the one before.
+spec fn are_chained(segments: [Segment]) -> Bool {
+  segments.size > 0
+    and segments[0].start == Int.min_value()
+    and (every segment in segments { is_possible(segment.weight_before, segment.start) })
+    and (every i in 0..segments.size {
+      every j in 0..i { segments[j].start <= segments[i].start }
     })
-    and every i in 1..steps.size {
-      steps[i].weight_before == extended(steps[i - 1], steps[i].start)
+    and every i in 1..segments.size {
+      segments[i].weight_before == extended(segments[i - 1], segments[i].start)
     }
 }
 
@@ -255,12 +259,12 @@ spec fn is_possible(weight: Int, position: Int) -> Bool {
   0 <= weight <= (position - Int.min_value()) * Int.max_value()
 }
 
-spec fn extended(step: Step, position: Int) -> Int {
-  step.weight_before + (position - step.start) * step.weight
+spec fn extended(segment: Segment, position: Int) -> Int {
+  segment.weight_before + (position - segment.start) * segment.weight
 }
 
-spec fn running_weight(steps: [Step], position: Int) -> Int {
-  last = steps.last() else return 0
-  if steps.size == 1 or last.start <= position { return extended(last, position) }
-  running_weight(steps[..steps.size - 1], position)
+spec fn running_weight(segments: [Segment], position: Int) -> Int {
+  last = segments.last() else return 0
+  if segments.size == 1 or last.start <= position { return extended(last, position) }
+  running_weight(segments[..segments.size - 1], position)
 }

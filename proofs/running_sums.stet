@@ -13,13 +13,13 @@ spec fn is_sum_of(sum: Int, count: Int) -> Bool {
   count * Int.min_value() <= sum <= count * -Int.min_value()
 }
 
-spec fn item_step_at(at: Int, item: Item<Int>, positions: [Int], weighting: Weighting) -> Int {
+spec fn item_increment_at(at: Int, item: Item<Int>, positions: [Int], weighting: Weighting) -> Int {
   if at < 0 or at >= positions.size { return 0 }
   rounded_before(item, positions[at], weighting)
     - if at == 0 { 0 } else { rounded_before(item, positions[at - 1], weighting) }
 }
 
-spec fn step_at(at: Int, items: [Item<Int>], positions: [Int], weighting: Weighting) -> Int {
+spec fn increment_at(at: Int, items: [Item<Int>], positions: [Int], weighting: Weighting) -> Int {
   if at < 0 or at >= positions.size { return 0 }
   total_before(items, positions[at], weighting)
     - if at == 0 { 0 } else { total_before(items, positions[at - 1], weighting) }

@@ -23,33 +23,35 @@ pub proof fn weights_add_up(weighting: Weighting, start: Int, middle: Int, end: 
   claim weighting.exact_weight(Span(start, middle)) + weighting.exact_weight(Span(middle, end))
     == weighting.exact_weight(Span(start, end))
 
-  running_weight_rises(weighting.steps, start, middle)
-  running_weight_rises(weighting.steps, middle, end)
+  running_weight_rises(weighting.segments, start, middle)
+  running_weight_rises(weighting.segments, middle, end)
 }
 
-proof fn found_by_step(steps: [Step], at: Int, position: Int) {
-  require 0 <= at < steps.size, steps[at].start <= position
-  require every later in at + 1..steps.size { steps[later].start > position }
+proof fn found_by_segment(segments: [Segment], at: Int, position: Int) {
+  require 0 <= at < segments.size, segments[at].start <= position
+  require every later in at + 1..segments.size { segments[later].start > position }
 
-  claim running_weight(steps, position) == extended(steps[at], position)
+  claim running_weight(segments, position) == extended(segments[at], position)
 
-  if at < steps.size - 1 { found_by_step(steps[..steps.size - 1], at, position) }
+  if at < segments.size - 1 {
+    found_by_segment(segments[..segments.size - 1], at, position)
+  }
 }
 
-proof fn running_weight_rises(steps: [Step], low: Int, high: Int) {
-  require are_chained(steps), low <= high
+proof fn running_weight_rises(segments: [Segment], low: Int, high: Int) {
+  require are_chained(segments), low <= high
 
-  claim running_weight(steps, low) <= running_weight(steps, high)
+  claim running_weight(segments, low) <= running_weight(segments, high)
 
-  last = steps[steps.size - 1]
-  earlier = steps[..steps.size - 1]
-  if steps.size == 1 or last.start <= low {
-    // Both positions are in the last step.
+  last = segments[segments.size - 1]
+  earlier = segments[..segments.size - 1]
+  if segments.size == 1 or last.start <= low {
+    // Both positions are in the last segment.
     mul_monotonic(low - last.start, high - last.start, last.weight)
   } else if high < last.start {
     running_weight_rises(earlier, low, high)
   } else {
-    // It rises up to the start of the last step, and that step carries on from there.
+    // It rises up to the start of the last segment, and that segment carries on from there.
     running_weight_rises(earlier, low, last.start)
   }
 }

@@ -110,7 +110,7 @@ pub fn accruals(
   request = Request { items, boundaries, look_back, reach, weighting }
   gaps = request.find_gaps()
   request.check_weights(gaps)
-  recorded = totals_in_units(items, boundaries, weighting)
+  recorded = spread_with_no_step(items, boundaries, weighting)
   bases = request.measure(gaps)
   pieces = request.estimate(gaps.reached, bases)
   periods = request.sum_up(recorded, pieces, gaps.covered.runs)

@@ -42,8 +42,8 @@ pub fn averages(
 
   claim if succeeds {
     every period in result {
-      if period.value is some(mean) and weighted_mean(period.pieces) returns estimate {
-        stands_for(mean, estimate, period.pieces)
+      if period.value is some(mean) and weighted_mean(period.pieces) returns unclamped {
+        stands_for(mean, unclamped, period.pieces)
       }
     }
   }
@@ -69,8 +69,8 @@ fn period_with_average(slot: Slot, items: [Item<F64>], weighting: Weighting) -> 
   claim is_period_of(result, items, slot.span, weighting)
   claim every piece in result.pieces { identical(piece.value, items[piece.item].value) }
   claim if result.value is some(mean) { lies_among(mean, result.pieces) }
-  claim if result.value is some(mean) and weighted_mean(result.pieces) returns estimate {
-    stands_for(mean, estimate, result.pieces)
+  claim if result.value is some(mean) and weighted_mean(result.pieces) returns unclamped {
+    stands_for(mean, unclamped, result.pieces)
   }
 
   claim is_average_of(result.value, result.pieces)
@@ -87,8 +87,8 @@ fn average(pieces: [Piece<F64>]) -> F64? {
   proved require every piece in pieces { piece.value.is_finite() and piece.weight >= 0 }
   claim (result is none) == pieces.is_empty()
   claim if result is some(mean) { lies_among(mean, pieces) }
-  claim if result is some(mean) and weighted_mean(pieces) returns estimate {
-    stands_for(mean, estimate, pieces)
+  claim if result is some(mean) and weighted_mean(pieces) returns unclamped {
+    stands_for(mean, unclamped, pieces)
   }
 
   if pieces.is_empty() { return none }
@@ -186,14 +186,15 @@ pub spec fn lies_among(number: F64, pieces: [Piece<F64>]) -> Bool {
     and any piece in pieces { counts(piece, pieces) and number <= piece.value }
 }
 
-// Whether the mean is the estimate, or if that's outside the values that count, the nearest of
-// them.
+// Whether the mean is the unclamped one, or if that's outside the values that count, the nearest of
+// them. `estimate` has nothing to do with accruals, but importers may pass it by that label.
 pub spec fn stands_for(mean: F64, estimate: F64, pieces: [Piece<F64>]) -> Bool {
-  mean == estimate
+  unclamped = estimate
+  mean == unclamped
     or (every piece in pieces {
-      if counts(piece, pieces) { estimate < mean <= piece.value }
+      if counts(piece, pieces) { unclamped < mean <= piece.value }
     })
     or every piece in pieces {
-      if counts(piece, pieces) { piece.value <= mean < estimate }
+      if counts(piece, pieces) { piece.value <= mean < unclamped }
     }
 }

@@ -134,9 +134,9 @@ fn expect_true_means(items: [Item<F64>], boundaries: [Int], weighting: Weighting
     expect mean <= high
 
     // This is from before the clamp, which could hide a mean that's far out.
-    estimate = weighted_mean(period.pieces)
-    expect low <= estimate
-    expect estimate <= high
+    unclamped = weighted_mean(period.pieces)
+    expect low <= unclamped
+    expect unclamped <= high
   }
 }
 

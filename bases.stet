@@ -62,12 +62,15 @@ fn measure_bases(
   // A piece that weighs 0 has a share only if its whole item weighs 0.
   weightless = items.filter(item => weighting.weight_of(item.span) == 0)
   prove weightless == weightless_among(items, weighting)
-  weightless_totals = totals_in(weightless, basis_spans, weighting)
-  recorded_totals = totals_in(items, basis_spans, weighting)
+  weightless_totals = sum_each_span(weightless, basis_spans, weighting)
+  recorded_totals = sum_each_span(items, basis_spans, weighting)
+  weights = weigh_each_span(basis_spans, covered.runs, weighting)
+
+  // Where each position weighs 1, a weight is a length, so lengths need no running sum of their
+  // own.
   even = Weighting.even()
-  lengths = covered_weights(basis_spans, covered.runs, even)
-  weights = covered_weights(basis_spans, covered.runs, weighting)
-  overlapped = covered_weights(basis_spans, covered.repeats, even)
+  lengths = weigh_each_span(basis_spans, covered.runs, even)
+  overlapped = weigh_each_span(basis_spans, covered.repeats, even)
 
   var bases = List<Basis>()
   for at, span in basis_spans {

@@ -4,20 +4,20 @@
 part of recut
 
 // Returns how much of the items' values falls in each span.
-fn totals_in(items: [Item<Int>], spans: [Span], weighting: Weighting) -> List<i128> {
+fn sum_each_span(items: [Item<Int>], spans: [Span], weighting: Weighting) -> List<i128> {
   proved require move_forward(spans), none_is_empty(items)
   claim result.size == spans.size
   claim every at, sum in result {
     sum == total_in(items, spans[at], weighting) and is_sum_of(sum, 2 * items.size)
   }
 
-  before_starts = totals_before(items, spans.map(span => span.start), weighting)
-  before_ends = totals_before(items, spans.map(span => span.end), weighting)
+  before_starts = sum_up_to_each(items, spans.map(span => span.start), weighting)
+  before_ends = sum_up_to_each(items, spans.map(span => span.end), weighting)
   List.filled_by(spans.size, at => before_ends[at] - before_starts[at])
 }
 
 // Returns how much of the items' values falls before each position. The positions are in order.
-fn totals_before(items: [Item<Int>], positions: [Int], weighting: Weighting) -> List<i128> {
+fn sum_up_to_each(items: [Item<Int>], positions: [Int], weighting: Weighting) -> List<i128> {
   proved require never_falls(positions), none_is_empty(items)
   claim result.size == positions.size
   claim every at, sum in result {
@@ -81,7 +81,7 @@ fn add_to_increments(
 }
 
 // Returns the weight that the runs cover in each span.
-fn covered_weights(spans: [Span], runs: [Span], weighting: Weighting) -> List<i128> {
+fn weigh_each_span(spans: [Span], runs: [Span], weighting: Weighting) -> List<i128> {
   proved require are_apart(runs), every span in spans { span.start <= span.end }
   claim result.size == spans.size
   claim every at, span in spans { result[at] == weight_covered(runs, span, weighting) }

@@ -67,12 +67,12 @@ pub fn totals(
 
   check_cuts(items, boundaries)
   if step < 1 { fail StepTooSmall { step } }
-  exact = totals_in_units(items, boundaries, weighting)
+  exact = spread_with_no_step(items, boundaries, weighting)
   proof running_totals_are_exact(exact, items, boundaries, weighting)
   in_steps(exact, step)
 }
 
-fn totals_in_units(items: [Item<Int>], boundaries: [Int], weighting: Weighting) -> Totals
+fn spread_with_no_step(items: [Item<Int>], boundaries: [Int], weighting: Weighting) -> Totals
     fails CutError | MissingWeight | TooLarge {
   claim never panics
   claim succeeds

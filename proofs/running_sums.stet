@@ -55,13 +55,13 @@ proof fn run_adds_its_weight(runs: [Span], at: Int, position: Int, weighting: We
 
   spec gap_start = if at == 0 { Int.min_value() } else { runs[at - 1].end }
   spec gap_end = if at < runs.size { min(runs[at].start, position) } else { position }
-  covered_weights_add_up(runs, Int.min_value(), gap_start, gap_end, weighting)
-  covered_weights_add_up(runs, Int.min_value(), gap_end, position, weighting)
-  covered_weights_add_up(runs, Int.min_value(), Int.min_value(), position, weighting)
+  weight_covered_adds_up(runs, Int.min_value(), gap_start, gap_end, weighting)
+  weight_covered_adds_up(runs, Int.min_value(), gap_end, position, weighting)
+  weight_covered_adds_up(runs, Int.min_value(), Int.min_value(), position, weighting)
   prove weighting.weight_of(Span(Int.min_value(), position)) <= i128.max_value()
 }
 
-proof fn covered_weights_add_up(
+proof fn weight_covered_adds_up(
   runs: [Span],
   start: Int,
   middle: Int,
@@ -80,7 +80,7 @@ proof fn covered_weights_add_up(
   claim if every position in middle..end { not covers(runs, position) } { added == 0 }
 
   if middle < end {
-    covered_weights_add_up(runs, start, middle, end - 1, weighting)
+    weight_covered_adds_up(runs, start, middle, end - 1, weighting)
     weights_add_up(weighting, middle, end - 1, end)
   }
 }

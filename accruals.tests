@@ -1,7 +1,6 @@
-import ./helpers { Length, Position, Scene, SmallWeight, is_in, item, positions, stretch }
-
-const most = Int.max_value()
-const least = Int.min_value()
+import ./helpers {
+  Length, Position, Scene, SmallWeight, is_in, item, least, most, positions, stretch,
+}
 
 // Each period's recorded value, estimate and full total.
 fn figures(accrued: Accruals) -> List<(Int?, Int?, Int?)> {

@@ -1,6 +1,6 @@
 import big { Integer }
 import random { Rng }
-import ./helpers { Scene, is_in, item, positions, stretch }
+import ./helpers { Scene, as_readings, is_in, item, positions, stretch }
 
 fn means(
   items: [Item<F64>],
@@ -39,10 +39,11 @@ test "a steady value comes back unchanged, even beside one that weighs nothing" 
 
 test "huge values and weights neither overflow nor drown small ones" {
   all = [Int.min_value(), Int.max_value()]
-  most = F64.max_value()
+  largest = F64.max_value()
   heavy = Weighting([], elsewhere: Int.max_value())
-  expect means([item(all[0], all[1], most), item(all[0], all[1], 0.0)], all, heavy) == [most / 2.0]
-  expect means([item(0, 1, most), item(1, 3, 1.0), item(3, 4, -most)], [0, 4]) == [0.5]
+  expect means([item(all[0], all[1], largest), item(all[0], all[1], 0.0)], all, heavy)
+    == [largest / 2.0]
+  expect means([item(0, 1, largest), item(1, 3, 1.0), item(3, 4, -largest)], [0, 4]) == [0.5]
 }
 
 test "a value that isn't finite is refused" {
@@ -63,11 +64,10 @@ test "the first value that isn't finite is reported, then bad boundaries, then a
 
 // With small whole values, the model's one division is the nearest float to the true mean.
 test "averages agree with a count of positions" (scene: Scene<i16>) {
-  whole = scene.items()
-  items = whole.map(each => Item { span: each.span, value: F64(each.value) })
-  for period in averages(items, scene.boundaries(), scene.weighting()) {
+  whole = scene.bills()
+  for period in averages(as_readings(whole), scene.boundaries(), scene.weighting()) {
     readings = positions(period.span).flat_map(at => {
-      whole.filter(each => is_in(at, each.span)).map(each => (scene.weigh([at]), Int(each.value)))
+      whole.filter(each => is_in(at, each.span)).map(each => (scene.weigh([at]), each.value))
     })
 
     weight = readings.sum(reading => reading.0)

@@ -1,4 +1,4 @@
-import ./helpers { Position, Scene, item }
+import ./helpers { Position, Scene, item, most }
 
 fn measured(spans: [Span], items: [Item<Int>], weighting: Weighting) -> List<Basis> {
   measure_bases(spans, items, merged(items.map(each => each.span)), weighting)
@@ -9,7 +9,7 @@ test "a basis has the coverage that it would as a period, and the total of the p
   ends: List<Position>,
   look_back: u8,
 ) {
-  items = scene.items().map(each => Item { span: each.span, value: Int(each.value) })
+  items = scene.bills()
 
   // As with real bases, several may start at the same position.
   spans = ends.sorted().map(end => Span(max(end - 1 - look_back % 20, -13), end))
@@ -25,7 +25,6 @@ test "a basis has the coverage that it would as a period, and the total of the p
 }
 
 test "a basis is refused only if its own total is too large" {
-  most = Int.max_value()
   items = [item(0, 1, most), item(2, 3, most), item(4, 5, most), item(6, 7, -most)]
   bases = measured([Span(2, 7), Span(4, 7)], items, Weighting.even())
   expect bases.map(basis => basis.total) == [most, 0]

@@ -1,8 +1,12 @@
 // Short ways to write test data, and small generated inputs whose spans often overlap.
 
 import ./cutting { Item }
+import ./recut { Totals }
 import ./spans { Span }
 import ./weighting { Stretch, Weighting }
+
+pub const most = Int.max_value()
+pub const least = Int.min_value()
 
 pub fn item<Value: Owned>(start: Int, end: Int, take value: Value) -> Item<Value> {
   Item { span: Span(start, end), value }
@@ -10,6 +14,15 @@ pub fn item<Value: Owned>(start: Int, end: Int, take value: Value) -> Item<Value
 
 pub fn stretch(start: Int, end: Int, weight: Int) -> Stretch {
   Stretch { span: Span(start, end), weight }
+}
+
+// What falls before the periods, each one's total, and what falls after them.
+pub fn amounts(spread: Totals) -> (Int, List<Int?>, Int) {
+  (spread.before, spread.periods.map(period => period.value), spread.after)
+}
+
+pub fn as_readings(items: [Item<Int>]) -> List<Item<F64>> {
+  items.map(each => Item { span: each.span, value: F64(each.value) })
 }
 
 pub type Position = Int where -12 <= it <= 12
@@ -27,6 +40,25 @@ pub data Scene<Value: Owned> {
 
 pub fn Scene.items<Value: Owned + Copy>(self) -> List<Item<Value>> {
   @recorded.map(((start, length, value)) => item(start, start + length, value))
+}
+
+// A test draws its bills' values from a narrow type, so that their totals fit in an Int.
+pub trait Narrow { widened(self) -> Int }
+
+pub i8 is Narrow {
+  fn widened(self) -> Int { self }
+}
+
+pub i16 is Narrow {
+  fn widened(self) -> Int { self }
+}
+
+pub i32 is Narrow {
+  fn widened(self) -> Int { self }
+}
+
+pub fn Scene.bills<Value: Owned + Copy + Narrow>(self) -> List<Item<Int>> {
+  @items().map(each => Item { span: each.span, value: each.value.widened() })
 }
 
 pub fn Scene.boundaries(self) -> List<Int> {

@@ -1,4 +1,4 @@
-import ./helpers { Scene, is_in, item, positions, stretch }
+import ./helpers { Scene, is_in, item, least, most, positions, stretch }
 
 type Tariff = day | night | flat
 
@@ -45,7 +45,6 @@ test "a tie goes to the label that starts first, and then to the first item" {
 }
 
 test "labels can be text, and spans can have no real end" {
-  (least, most) = (Int.min_value(), Int.max_value())
   items: List<Item<Text>> = [item(least, 5, "Ann"), item(5, most, "Bo")]
   periods = labels(items, [least, 0, 20, most])
   expect periods.map(period => period.value else "unknown") == ["Ann", "Bo", "Bo"]

@@ -1,9 +1,7 @@
 // The rules that totals, averages and labels share.
 
-import ./helpers { Position, Scene, is_in, item, positions, stretch }
-
-fn amounts(spread: Totals) -> (Int, List<Int?>, Int) {
-  (spread.before, spread.periods.map(period => period.value), spread.after)
+import ./helpers {
+  Position, Scene, amounts, as_readings, is_in, item, least, most, positions, stretch,
 }
 
 fn expect_missing(position: Int, boundaries: [Int], weighting: Weighting) {
@@ -75,7 +73,6 @@ test "a missing weight is reported after bad input, and ahead of a total that's 
 }
 
 test "a weight can be missing at either end of Int" {
-  (least, most) = (Int.min_value(), Int.max_value())
   expect_missing(least, [least, most], Weighting([stretch(least + 1, most, 1)]))
   expect_missing(most - 1, [least, most], Weighting([stretch(least, most - 1, 1)]))
   expect amounts(totals([item(least, most, 8)], [0], Weighting([stretch(least, most, 1)])))
@@ -96,8 +93,8 @@ test "a call names the lowest weight that's missing, or else `elsewhere` changes
     (Weighting(stretches), Weighting(stretches, elsewhere: each(0, 7, Int.max_value())))
 
   cuts = scene.boundaries()
-  bills = scene.items().map(bill => Item { span: bill.span, value: Int(bill.value) })
-  readings = bills.map(bill => Item { span: bill.span, value: F64(bill.value) })
+  bills = scene.bills()
+  readings = as_readings(bills)
   in_periods =
     left_out.filter(at => any i in 1..cuts.size { is_in(at, Span(cuts[i - 1], cuts[i])) })
   cut_bills = bills.filter(bill => cuts.any(cut => bill.span.start < cut < bill.span.end))
@@ -147,7 +144,7 @@ fn coverages_by_call(
   boundaries: [Int],
   weighting: Weighting,
 ) -> List<List<Coverage>> {
-  readings = items.map(each => Item { span: each.span, value: F64(each.value) })
+  readings = as_readings(items)
   [
     totals(items, boundaries, weighting).periods.map(period => period.coverage),
     averages(readings, boundaries, weighting).map(period => period.coverage),
@@ -156,7 +153,6 @@ fn coverages_by_call(
 }
 
 test "an overlap can be longer than the largest Int" {
-  (least, most) = (Int.min_value(), Int.max_value())
   period = totals([item(least, most, 1), item(least, most, 1)], [least, most]).periods[0]
   expect period.value == 2 and period.coverage.overlapped_length == 18446744073709551615
 }

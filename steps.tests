@@ -1,11 +1,4 @@
-import ./helpers { Scene, is_in, item, positions, stretch }
-
-const most = Int.max_value()
-const least = Int.min_value()
-
-fn figures(spread: Totals) -> (Int, List<Int?>, Int) {
-  (spread.before, spread.periods.map(period => period.value), spread.after)
-}
+import ./helpers { Scene, amounts, is_in, item, least, most, positions, stretch }
 
 fn traced(spread: Totals) -> List<(Int?, List<Int>)> {
   spread.periods.map(period => (period.value, period.pieces.map(piece => piece.value)))
@@ -13,22 +6,22 @@ fn traced(spread: Totals) -> List<(Int?, List<Int>)> {
 
 test "a step of 1 is the same as none" {
   (bills, cuts) = ([item(0, 3, 100)], [0, 1, 2, 3])
-  expect figures(totals(bills, cuts, step: 1)) == (0, [33, 34, 33], 0)
+  expect amounts(totals(bills, cuts, step: 1)) == (0, [33, 34, 33], 0)
   expect totals(bills, cuts, step: 1) == totals(bills, cuts)
 }
 
 test "a step needn't divide a bill or its refund, and `after` has what's left" {
   (bill, refund, cuts) = (item(0, 4, 10), item(0, 4, -10), [0, 1, 2, 3, 4])
-  expect figures(totals([bill], cuts)) == (0, [3, 2, 3, 2], 0)
-  expect figures(totals([bill], cuts, step: 3)) == (0, [3, 3, 3, 0], 1)
-  expect figures(totals([refund], cuts, step: 3)) == (0, [-3, -3, -3, 0], -1)
+  expect amounts(totals([bill], cuts)) == (0, [3, 2, 3, 2], 0)
+  expect amounts(totals([bill], cuts, step: 3)) == (0, [3, 3, 3, 0], 1)
+  expect amounts(totals([refund], cuts, step: 3)) == (0, [-3, -3, -3, 0], -1)
 }
 
 test "a total that's already a multiple of the step stays as it is" {
   (bills, cuts) = ([item(-15, 15, 9000), item(15, 45, 6000)], [0, 30, 60, 90])
   weighting = Weighting([stretch(30, 35, 4)], elsewhere: 1)
-  expect figures(totals(bills, cuts, step: 100)) == (4500, [7500, 3000, none], 0)
-  expect figures(totals(bills, cuts, weighting, step: 500)) == (4500, [6500, 4000, none], 0)
+  expect amounts(totals(bills, cuts, step: 100)) == (4500, [7500, 3000, none], 0)
+  expect amounts(totals(bills, cuts, weighting, step: 500)) == (4500, [6500, 4000, none], 0)
 }
 
 test "pieces and coverage are still to the cent" {
@@ -61,7 +54,7 @@ test "a step below 1 is reported after bad input, and ahead of a missing weight"
 
 test "the running total needn't fit in an Int" {
   bills = [item(0, 1, most), item(1, 2, most)]
-  expect figures(totals(bills, [0, 1, 2], step: most)) == (0, [most, most], 0)
+  expect amounts(totals(bills, [0, 1, 2], step: most)) == (0, [most, most], 0)
   expect totals(bills, [0, 2], step: most) fails TooLarge.period(0)
 }
 
@@ -81,16 +74,16 @@ test "a total that's too large with no step is still refused, and is the one nam
 
 test "no cent is lost to a step, and a period is the same in any report" {
   bills = [item(0, 4, 160)]
-  expect figures(totals(bills, [0, 1, 2, 3, 4], step: 100)) == (0, [0, 100, 0, 100], -40)
-  expect figures(totals(bills, [1, 2, 3], step: 100)) == (0, [100, 0], 60)
-  expect figures(totals(bills, [2, 4], step: 100)) == (100, [100], -40)
-  expect figures(totals(bills, [2], step: 100)) == (100, [], 60)
+  expect amounts(totals(bills, [0, 1, 2, 3, 4], step: 100)) == (0, [0, 100, 0, 100], -40)
+  expect amounts(totals(bills, [1, 2, 3], step: 100)) == (0, [100, 0], 60)
+  expect amounts(totals(bills, [2, 4], step: 100)) == (100, [100], -40)
+  expect amounts(totals(bills, [2], step: 100)) == (100, [], 60)
 }
 
 test "half a step goes up, so a multiple stays as it is across 0" {
-  expect figures(totals([item(0, 1, 150)], [0, 1], step: 100)) == (0, [200], -50)
-  expect figures(totals([item(0, 1, -150)], [0, 1], step: 100)) == (0, [-100], -50)
-  expect figures(totals([item(0, 1, -50), item(1, 2, 100)], [0, 1, 2], step: 100))
+  expect amounts(totals([item(0, 1, 150)], [0, 1], step: 100)) == (0, [200], -50)
+  expect amounts(totals([item(0, 1, -150)], [0, 1], step: 100)) == (0, [-100], -50)
+  expect amounts(totals([item(0, 1, -50), item(1, 2, 100)], [0, 1, 2], step: 100))
     == (0, [0, 100], -50)
 }
 
@@ -100,7 +93,7 @@ test "a step moves each total less than a step, loses nothing, and changes nothi
   scene: Scene<i8>,
   step: SmallStep,
 ) {
-  bills = bills_of(scene)
+  bills = scene.bills()
   exact = totals(bills, scene.boundaries(), scene.weighting())
   expect_harmless(totals(bills, scene.boundaries(), scene.weighting(), step), exact, step)
 }
@@ -109,7 +102,7 @@ test "with a step, single positions add up to any coarser periods" (
   scene: Scene<i8>,
   step: SmallStep,
 ) {
-  bills = bills_of(scene)
+  bills = scene.bills()
   days = totals(bills, positions(Span(-12, 13)), scene.weighting(), step).periods
   for period in totals(bills, scene.boundaries(), scene.weighting(), step).periods {
     known = days.filter(day => is_in(day.span.start, period.span)).filter_map(day => day.value)
@@ -120,7 +113,7 @@ test "with a step, single positions add up to any coarser periods" (
 // The model works out each running total by a call of its own, and rounds it by comparing
 // distances.
 test "a step gives what a model does" (scene: Scene<i8>, step: SmallStep) {
-  (bills, cuts, weighting) = (bills_of(scene), scene.boundaries(), scene.weighting())
+  (bills, cuts, weighting) = (scene.bills(), scene.boundaries(), scene.weighting())
   marks = cuts.map(cut => {
     running = totals(bills, [cut], weighting).before
     multiples = positions(Span(-1, 2)).map(offset => (running / step + offset) * step)
@@ -170,8 +163,4 @@ fn expect_harmless(spread: Totals, exact: Totals, step: Int) {
 
 fn sum_of(spread: Totals) -> i128 {
   spread.periods.sum(period => i128(period.value else 0)) + spread.before + spread.after
-}
-
-fn bills_of(scene: Scene<i8>) -> List<Item<Int>> {
-  scene.items().map(bill => Item { span: bill.span, value: Int(bill.value) })
 }

@@ -1,7 +1,4 @@
-import ./helpers { Position, Scene, is_in, item, positions, stretch }
-
-const most = Int.max_value()
-const least = Int.min_value()
+import ./helpers { Position, Scene, is_in, item, least, most, positions, stretch }
 
 fn values(spread: Totals) -> List<Int?> { spread.periods.map(period => period.value) }
 
@@ -60,7 +57,7 @@ test "of several totals that are too large, a period is named first, and then `b
 }
 
 test "nothing is lost, and each piece is within a unit of its exact share" (scene: Scene<i32>) {
-  items = widened(scene)
+  items = scene.bills()
   spread = totals(items, scene.boundaries(), scene.weighting())
   expect spread.before + spread.periods.sum(period => period.value else 0) + spread.after
     == items.sum(each => each.value)
@@ -84,7 +81,7 @@ test "nothing is lost, and each piece is within a unit of its exact share" (scen
 }
 
 test "single positions add up to any coarser periods" (scene: Scene<i32>) {
-  items = widened(scene)
+  items = scene.bills()
   days = totals(items, positions(Span(-12, 13)), scene.weighting()).periods
   for period in totals(items, scene.boundaries(), scene.weighting()).periods {
     known = days.filter(day => is_in(day.span.start, period.span)).filter_map(day => day.value)
@@ -93,7 +90,7 @@ test "single positions add up to any coarser periods" (scene: Scene<i32>) {
 }
 
 test "an item's single positions add up to each of its pieces" (scene: Scene<i32>) {
-  items = widened(scene)
+  items = scene.bills()
   days = totals(items, positions(Span(-12, 13)), scene.weighting()).periods
   fine = days.flat_map(day => day.pieces)
   for period in totals(items, scene.boundaries(), scene.weighting()).periods {
@@ -106,12 +103,8 @@ test "an item's single positions add up to each of its pieces" (scene: Scene<i32
 }
 
 test "a refund cancels its bill in every period" (scene: Scene<i32>) {
-  items = widened(scene).flat_map(bill => [bill, Item { ..bill, value: -bill.value }].list())
+  items = scene.bills().flat_map(bill => [bill, Item { ..bill, value: -bill.value }].list())
   spread = totals(items, scene.boundaries(), scene.weighting())
   expect spread.before == 0 and spread.after == 0
   expect spread.periods.all(period => period.value is none or period.value == 0)
-}
-
-fn widened(scene: Scene<i32>) -> List<Item<Int>> {
-  scene.items().map(each => Item { span: each.span, value: Int(each.value) })
 }

@@ -1,7 +1,7 @@
 // Short ways to write test data, and small generated inputs whose spans often overlap.
 
 import ./cutting { Item }
-import ./recut { Totals }
+import ./recut { Accruals, Totals, accruals }
 import ./spans { Span }
 import ./weighting { Stretch, Weighting }
 
@@ -74,6 +74,25 @@ pub fn Scene.weighting(self) -> Weighting {
   Weighting(stretches.reversed(), @elsewhere)
 }
 
+// The input of `accruals`. Its scene's items are shortened, so that they leave several gaps.
+pub data Account { scene: Scene<i8>, longest: Length, look_back: Length, reach: Length }
+
+pub fn Account.items(self, scale: Int = 1) -> List<Item<Int>> {
+  @scene.recorded.map(((start, length, value)) => {
+    item(start, start + 1 + length % @longest, value * scale)
+  })
+}
+
+// Gives about half of the positions a weight of 0, so that whole pieces and bases often weigh 0.
+pub fn Account.often_closed(self) -> Account {
+  weights = positions(Span(-12, 24)).map(at => SmallWeight(@scene.weigh([at]) * (at & 2) / 2))
+  Account { ..self, scene: Scene { ..@scene, weights } }
+}
+
+pub fn Account.accrue(self, items: [Item<Int>], boundaries: [Int]) -> Accruals {
+  accruals(items, boundaries, @look_back, @reach, @scene.weighting())
+}
+
 // The models go a position at a time, and use these in place of the package's own arithmetic.
 
 pub fn positions(span: Span) -> List<Int> {
@@ -81,6 +100,10 @@ pub fn positions(span: Span) -> List<Int> {
 }
 
 pub fn is_in(position: Int, span: Span) -> Bool { span.start <= position and position < span.end }
+
+pub fn is_billed(position: Int, items: [Item<Int>]) -> Bool {
+  items.any(bill => is_in(position, bill.span))
+}
 
 pub fn Scene.weigh(self, some_positions: [Int]) -> Int {
   some_positions.sum(position => Int(@weights.get(position + 12) else @elsewhere))

@@ -7,6 +7,14 @@ fn check(holds: Bool, what: Str) {
   if not holds { panic("wrong answer for {what}") }
 }
 
+// Returns what the call does, and prints how long it took.
+fn timed<Result: Owned, E>(what: Str, call: fn() -> Result fails E) -> Result fails E {
+  started = Clock.monotonic()
+  answer = call()
+  Console.print("{what}: {Clock.monotonic() - started}")
+  answer
+}
+
 // Each item has the given length and starts 10 after another, but they're listed out of order.
 fn scattered(size: Size, length: Int) -> List<Item<Int>> {
   List.filled_by(size, index => {
@@ -29,8 +37,7 @@ fn overlap_in<Value: Owned>(periods: [Period<Value>]) -> i128 {
 }
 
 fn run(shape: Str, items: [Item<Int>], boundaries: [Int], weighting: Weighting, overlap: Int) {
-  started = Clock.monotonic()
-  spread = recut.totals(items, boundaries, weighting)
+  spread = timed("{shape}, totals", () => recut.totals(items, boundaries, weighting))
   inside = spread.periods.sum(period => period.value else panic("every period is covered"))
   check(spread.before + inside + spread.after == items.sum(item => item.value), shape)
   check(overlap_in(spread.periods) == overlap, shape)
@@ -39,13 +46,12 @@ fn run(shape: Str, items: [Item<Int>], boundaries: [Int], weighting: Weighting, 
   check(recut.averages(steady, boundaries, weighting).all(period => period.value == 0.1), shape)
 
   varied = items.map(item => Item { span: item.span, value: F64(item.value) })
-  means = recut.averages(varied, boundaries, weighting)
+  means = timed("{shape}, averages", () => recut.averages(varied, boundaries, weighting))
   check(means.all(period => has_mean(period, items)) and overlap_in(means) == overlap, shape)
 
-  chosen = recut.labels(items, boundaries, weighting)
+  chosen = timed("{shape}, labels", () => recut.labels(items, boundaries, weighting))
   check(chosen.all(period => period.pieces.any(piece => period.value == piece.value)), shape)
   check(overlap_in(chosen) == overlap, shape)
-  Console.print("{shape}: {Clock.monotonic() - started}")
 }
 
 // Each bill lasts 6 and is followed by a gap of 4. It costs 7 for each unit of its weight, so a gap
@@ -57,9 +63,10 @@ fn run_accruals(boundaries: [Int], look_back: Int, weighting: Weighting) {
     Item { span: bill.span, value: 7 * Int(weighting.weight_of(bill.span)) }
   })
 
-  started = Clock.monotonic()
-  accrued = recut.accruals(bills, boundaries, look_back, reach: Int.max_value(), weighting)
-  Console.print("{shape}: {Clock.monotonic() - started}")
+  accrued = timed(shape, () => {
+    recut.accruals(bills, boundaries, look_back, reach: Int.max_value(), weighting)
+  })
+
   check(accrued.periods.sum(period => period.pieces.size) == count, shape)
   for period in accrued.periods {
     check(period.full_total == Int(7 * weighting.weight_of(period.span)), shape)
@@ -74,9 +81,10 @@ fn run_closed_and_repeated() {
   open = closed.map(bill => Item { span: Span(bill.span.end, bill.span.end + 4), value: 14 })
   weighting = Weighting(closed.map(bill => Stretch { span: bill.span, weight: 0 }), elsewhere: 1)
 
-  started = Clock.monotonic()
-  accrued = recut.accruals(closed + open + open, [0, closed.size * 10], count * 2 + 5, 4, weighting)
-  Console.print("{shape}: {Clock.monotonic() - started}")
+  accrued = timed(shape, () => {
+    recut.accruals(closed + open + open, [0, closed.size * 10], count * 2 + 5, 4, weighting)
+  })
+
   check(accrued.periods[0].pieces.size == closed.size, shape)
   for piece in accrued.periods[0].pieces {
     check(piece.amount == 28 and piece.basis.overlapped_length == piece.basis.covered_weight, shape)
@@ -88,17 +96,16 @@ fn run_blank_bases(boundaries: [Int]) {
   shape = "many bases with neither weight nor total"
   bills = scattered(count, 6).map(bill => Item { span: bill.span, value: 0 })
 
-  started = Clock.monotonic()
-  accrued = recut.accruals(bills, boundaries, Int.max_value(), 4, Weighting([], elsewhere: 0))
-  Console.print("{shape}: {Clock.monotonic() - started}")
+  accrued = timed(shape, () => {
+    recut.accruals(bills, boundaries, Int.max_value(), 4, Weighting([], elsewhere: 0))
+  })
+
   check(accrued.periods.all(period => period.gaps.size == 1 and period.estimate is none), shape)
 }
 
 fn run_steps(items: [Item<Int>], boundaries: [Int], weighting: Weighting) {
   shape = "many periods in steps of 100"
-  started = Clock.monotonic()
-  spread = recut.totals(items, boundaries, weighting, step: 100)
-  Console.print("{shape}: {Clock.monotonic() - started}")
+  spread = timed(shape, () => recut.totals(items, boundaries, weighting, step: 100))
   var sum = spread.before + spread.after
   for period in spread.periods {
     total = period.value else panic("every period is covered")
@@ -107,6 +114,15 @@ fn run_steps(items: [Item<Int>], boundaries: [Int], weighting: Weighting) {
   }
 
   check(sum == items.sum(item => item.value), shape)
+}
+
+// Returns the position whose weight `totals` says is missing, or none if it succeeds.
+fn missing_position(items: [Item<Int>], boundaries: [Int], weighting: Weighting) -> Int? {
+  _ = recut.totals(items, boundaries, weighting) catch recut.MissingWeight(error) {
+    return error.position
+  }
+
+  none
 }
 
 fn main() {
@@ -140,10 +156,5 @@ fn main() {
   run("many items over the same span", copies, [5, count * 9], no_elsewhere, overlap: count * 9 - 5)
 
   too_long = copies + [Item { span: Span(0, count * 10 + 1), value: 1 }]
-  _ = recut.totals(too_long, [5, count * 9], no_elsewhere) catch recut.MissingWeight(error) {
-    check(error.position == count * 10, "a missing weight")
-    return
-  }
-
-  panic("the last position has no weight")
+  check(missing_position(too_long, [5, count * 9], no_elsewhere) == count * 10, "a missing weight")
 }

@@ -39,7 +39,16 @@ These are the ones that neither SPEC.md nor README.md gives.
 - A label that two items give a position covers it once.
 - The overlapped length changes no value, estimate or completeness.
 - A steady -0.0 averages to 0.0.
+- Only `totals` takes a step, and a step of 1 is the same as none. A call with a step needs the same
+  weights, and fails wherever it would with no step. It also fails as too large if a number that it
+  would give doesn't fit in an Int.
 - A running estimate is rounded to the nearest unit, with halves going away from 0.
+- `accruals` needs the weights that `totals` does. For each estimated piece, it also needs those
+  from its gap's start to its own end, and those that `totals` would need for its basis as a period.
+  A gap whose basis has neither weight nor total needs them just as if it were estimated.
+- A look-back below 1 is reported ahead of a reach below 1.
+- The only numbers that `accruals` refuses as too large are a recorded total, a piece's basis total,
+  the running estimate at a piece's end, and a period's estimate or full total.
 
 ### Chosen here
 - An item's running amount is rounded to the nearest unit at each boundary, with halves going away
@@ -51,8 +60,8 @@ These are the ones that neither SPEC.md nor README.md gives.
   position.
 - One boundary makes no periods, and splits the totals into `before` and `after`.
 - Averages and labels report nothing about what falls outside the periods.
-- An average's value that isn't finite is reported ahead of every other fault.
-- If several numbers are too large, `totals` names the one that it would with no step, then the
-  earliest rounded period, then `before`, and then `after`.
+- Bad boundaries are reported ahead of an empty item.
+- If several numbers are too large, `totals` names the earliest period, then `before`, and then
+  `after`. One that's too large with no step comes ahead of any that's only so once it's rounded.
 - If several numbers are too large, `accruals` names a recorded total first, then the earliest basis
   total, then the earliest running estimate, and then the earliest period's estimate or full total.

@@ -263,6 +263,6 @@ Generated tests also compare each of the four calls with a slow model.
 definitions that its claims use, and the lemmas are in proofs/. A definition or a model may look
 like a copy of the code that it checks. Keep them apart, so that one slip can't change both.
 
-After a change, run `stet prove --thorough` and `stet test --thorough --scripts`, which also runs a
-million items through each call. Then run `sh slow/importers.sh`, which takes a few minutes to
-release the demo and every program in importers/ as a user would.
+After a change, run `stet prove --thorough` and `stet test --thorough --scripts`, which also runs
+the programs above, and a million items through each call. Then run `sh slow/importers.sh`, which
+takes a few minutes to release the demo and every program in importers/ as a user would.

@@ -56,6 +56,7 @@ fn Request.check_weights(self, gaps: Gaps) fails MissingWeight {
 
   claim if fails MissingWeight(error) { terms.is_first_missing(error.position, @boundaries) }
 
+  // The first basis ends where a gap starts, before the last boundary.
   proof basis_spans_match_terms(gaps.basis_spans, gaps.reached, @periods(), terms)
   proof first_basis_needs_most(gaps.basis_spans, gaps.reached, @boundaries, terms)
   check_weights(@weighting, span_to_weigh_for_accruals(gaps.basis_spans, @items, @boundaries))

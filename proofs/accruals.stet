@@ -116,11 +116,7 @@ proof fn next_piece_is_cut(
 
   claim is_cut_from(pieces + [next], at + 1, period, reached, bases, weighting)
 
-  prove every piece in pieces { piece.span.end < next.span.start }
   prove spans_of(pieces + [next]) == spans_of(pieces) + [next.span]
-  prove are_apart(spans_of(pieces + [next]))
-  prove every index, piece in pieces { (pieces + [next])[index] == piece }
-  prove (pieces + [next])[pieces.size] == next
 }
 
 // Whether the spans hold the periods' positions that are within reach, each from the start of its

@@ -177,6 +177,7 @@ proof fn position_ignores_elsewhere(
       )
     }
 
+    // So both weightings give the gap the same basis.
     prove exact_basis(basis.start, basis.end, terms.items, filled) == basis
   }
 }

@@ -206,8 +206,8 @@ For averages and labels:
   broken as NOTES.md says.
 
 For all three, a period has just the pieces described above, and is unknown exactly when it has
-none. Its coverage counts each covered or overlapped position once, and is complete exactly when the
-period has no gap.
+none. So a coarse period is unknown exactly when all of its fine ones are. A period's coverage
+counts each covered or overlapped position once, and is complete exactly when it has no gap.
 
 For accruals:
 - The recorded part is exactly what `totals` gives with no step.
@@ -232,8 +232,8 @@ For weights, dates and failures:
 - Every call of `averages` checks that no mean is NaN, and panics if one is. The proved rules about
   averages are for calls that pass that check.
 - The rules for `labels` are proved for the types of label in [importers/](importers), which include
-  Int and Text. Two are proved only for Text: that a coarse period is unknown exactly when its fine
-  ones are, and that `elsewhere` changes no result.
+  Int and Text. Two are proved only for Text: when a coarse period is unknown, and that `elsewhere`
+  changes no result.
 - Coverage is proved to match a period's pieces for all three kinds of value. The rules that put
   completeness and overlapped length in terms of the items are proved only for Int values.
 - The proofs rely on what the standard library claims, including how it numbers days. The rules
@@ -259,8 +259,8 @@ Generated tests also compare each of the four calls with a slow model.
 
 ## Changing the package
 
-[recut.stet](recut.stet) lists the package's files. Each has its code first, and then the
-definitions that its claims use, and the lemmas are in proofs/. A definition or a model may look
+Start from [recut.stet](recut.stet), which lists the package's files. Most have their code first,
+then the definitions that their claims use. Lemmas are in proofs/. A definition or a model may look
 like a copy of the code that it checks. Keep them apart, so that one slip can't change both.
 
 After a change, run `stet prove --thorough` and `stet test --thorough --scripts`, which also runs

@@ -66,8 +66,7 @@ fn measure_bases(
   recorded_totals = sum_each_span(items, basis_spans, weighting)
   weights = weigh_each_span(basis_spans, covered.runs, weighting)
 
-  // Where each position weighs 1, a weight is a length, so lengths need no running sum of their
-  // own.
+  // Where each position weighs 1, a weight is a length, so the same running sum gives both.
   even = Weighting.even()
   lengths = weigh_each_span(basis_spans, covered.runs, even)
   overlapped = weigh_each_span(basis_spans, covered.repeats, even)
